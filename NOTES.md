@@ -1,0 +1,24 @@
+# Notes
+
+## Open questions
+- **Does a pair that's exactly on the threshold count?** SPEC.md says "above". Here it counts, as
+  is usual for a similarity join, so that a threshold of 100% finds responses with the same words.
+- **What is overlap?** Here it's the words that two responses share, out of all the words that
+  either uses (Jaccard). So a campaign letter with a long personal story added isn't a copy.
+- **What makes a word distinctive?** Here it's a word that sets a response apart from its group:
+  no other member uses it, or at most half of the members do. So in a campaign these are the
+  writer's own additions, and in a group of one they're simply the response's words.
+
+## Rules that must always hold
+1. The pairs are exactly those that comparing every response with every other would find. None is
+   missed, made up or listed twice.
+2. The threshold is tested in whole numbers, so rounding never decides a pair.
+3. Once two words are in an index, their order never changes.
+4. Every response is in exactly one group, and the groups add up to the total received. Two
+   responses are in the same group just when a chain of pairs connects them.
+5. A response that was accepted is never lost, changed or counted twice.
+6. However a join is split into batches, stopped or killed, it resumes to the same results.
+7. A damaged store or an unfinished join is never passed off as a result.
+
+## Other rules
+- A response with no words is counted, and pairs with nothing, not even with another like it.
