@@ -22,3 +22,6 @@
 
 ## Other rules
 - A response with no words is counted, and pairs with nothing, not even with another like it.
+- A word is a run of letters and digits, with any apostrophes inside it. Case, invisible characters
+  and the way a letter is encoded make no difference, but accents do. A hyphen separates words.
+- Each Chinese character or hiragana is a word by itself.

@@ -1,0 +1,62 @@
+// Decides what counts as a word, and when two words are the same.
+import unicode
+
+// What a character does to the word that's being read.
+type Role = letter | whole_word | apostrophe | separator
+
+fn role(c: Char) -> Role {
+  if c is 'a'..='z' | '0'..='9' { return :letter }
+  if c == '\'' { return :apostrophe }
+  if Int(c) < 128 { return :separator }
+
+  // Chinese and Japanese have no spaces, so one edit would otherwise change a whole sentence.
+  if unicode.script(c) is :han | :hiragana { return :whole_word }
+
+  is_mark = unicode.category(c) is :nonspacing_mark | :spacing_mark
+  if unicode.is_letter(c) or unicode.is_digit(c) or is_mark { :letter } else { :separator }
+}
+
+// Removes the differences that come from how a text was typed or pasted.
+fn normalized(text: Str) -> Text {
+  var plain = ""
+  for c in text.chars {
+    match c {
+      '’' | '‘' | 'ʼ' | '´' | '`' => plain.push('\'')
+      '\u{200b}' => plain.push(' ')  // A zero-width space is there to separate words.
+      else => if Int(c) < 128 or not unicode.is_default_ignorable(c) { plain.push_char(c) }
+    }
+  }
+
+  if plain.is_ascii() { return plain.lower_ascii() }
+  unicode.nfkc(unicode.fold_full(unicode.nfkc(plain)))
+}
+
+// Returns the different words of a text, in the order in which they first appear.
+pub fn of(text: Str) -> Set<Text> {
+  var found = Set<Text>(), word = "", follows_apostrophe = false
+  for c in normalized(text).chars {
+    kind = role(c)
+    match kind {
+      :letter => {
+        if follows_apostrophe and not word.is_empty() { word.push('\'') }
+        word.push_char(c)
+      }
+      :apostrophe => if follows_apostrophe { end_word(edit word, edit found) }
+      :separator => end_word(edit word, edit found)
+      :whole_word => {
+        end_word(edit word, edit found)
+        found.add("{c}")
+      }
+    }
+
+    follows_apostrophe = kind is :apostrophe
+  }
+
+  end_word(edit word, edit found)
+  found
+}
+
+fn end_word(edit word: Text, edit found: Set<Text>) {
+  if not word.is_empty() and not found.has(word) { found.add(word) }
+  word.clear()
+}

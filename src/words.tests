@@ -1,0 +1,29 @@
+fn listed(text: Str) -> Text { of(text).keys().join(" ") }
+
+test "case, punctuation and repeats make no difference" {
+  expect listed("Save the library. SAVE it, by 2028!") == "save the library it by 2028"
+  expect listed("well-used\r\n\troads") == "well used roads"
+  expect listed(" ... ") == ""
+}
+
+test "an apostrophe counts only inside a word" {
+  expect listed("We’re sure we're, 'quoted' pupils' a''b") == "we're sure quoted pupils a b"
+  expect listed("don´t don`t donʼt") == "don't"
+}
+
+test "the way that a word was encoded makes no difference" {
+  expect listed("Café cafe\u{301} CAFÉ cafe") == "café cafe"
+  expect listed("Straße STRASSE ﬁne ｆｉｎｅ") == "strasse fine"
+  expect listed("li\u{ad}brary one\u{a0}two\u{200b}three") == "library one two three"
+}
+
+test "other scripts have words too" {
+  expect listed("नमस्ते दुनिया") == "नमस्ते दुनिया"
+  expect listed("图书馆abc图") == "图 书 馆 abc"
+}
+
+test "an emoji isn't a word" { expect listed("❤\u{fe0f} yes👍") == "yes" }
+
+test "a text's words are the words of its parts" (first: Text, second: Text) {
+  expect of("{first} . {second}") == of(first).union(of(second))
+}
