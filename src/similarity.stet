@@ -1,0 +1,52 @@
+// Says when two responses are a pair, and what follows from that about their sizes.
+import bytes { Bytes }
+
+// A threshold: how many of the words that either response uses have to be in both.
+pub type Percent = Int where 1 <= it <= 100
+
+// A word's place in the word order. The higher its rank, the rarer the word.
+pub type Rank = u32
+
+// The words of one response, rarest first.
+pub type WordSet { pub readonly ranks: List<Rank> }
+  where every at in 1..ranks.size { ranks[at - 1] > ranks[at] }
+
+pub WordSet is Bytes
+
+pub fn WordSet.of(take ranks: List<Rank>) -> WordSet {
+  ranks.sort_by_int(rank => -Int(rank))
+  ranks.dedup()
+  WordSet { ranks }
+}
+
+pub spec fn shared_words(a: [Rank], b: [Rank]) -> Int { b.count(rank => a.has(rank)) }
+
+// The definition of a pair, for two sets of these sizes that have `shared` words in common.
+pub spec fn is_enough(threshold: Int, shared: Int, a_size: Int, b_size: Int) -> Bool {
+  shared > 0 and 100 * shared >= threshold * (a_size + b_size - shared)
+}
+
+pub spec fn is_pair(threshold: Int, a: [Rank], b: [Rank]) -> Bool {
+  is_enough(threshold, shared_words(a, b), a.size, b.size)
+}
+
+// Returns the fewest words that two sets of these sizes have to share to be a pair.
+pub fn min_shared(threshold: Percent, a_size: Size, b_size: Size) -> Int {
+  claim every shared: Int {
+    (shared >= result) == is_enough(threshold, shared, a_size, b_size)
+  }
+
+  max((threshold * (a_size + b_size)).ceil_div(100 + threshold), 1)
+}
+
+// Returns how many of a set's rarest words go in the index. Those that are left out are too few to
+// make it a pair with any other set.
+pub fn prefix_size(threshold: Percent, size: Size) -> Size {
+  claim result <= size
+
+  // A position is indexed just when the words from there on could be enough by themselves.
+  claim every at in 0..size { (at < result) == (100 * (size - at) >= threshold * size) }
+
+  if size == 0 { return 0 }
+  size - (threshold * size).ceil_div(100) + 1
+}
