@@ -1,0 +1,130 @@
+// Finds a response's pairs without comparing it with every other response.
+//
+// Take the rarest word that a pair shares. Every other shared word comes after it in both sets, so
+// it has to come early in both, or too few would be left. So the index holds only the first few
+// words of each set, its prefix, and is searched only for the words of a prefix.
+import bitset { BitSet }
+import ./similarity { Percent, Rank, WordSet, is_enough, is_pair, shared_words }
+
+// Responses are numbered from 0, in the order in which they were received.
+pub type Number = u32
+
+// An earlier response that's a pair with some later one, and how many words they share.
+pub data Match { earlier: Number, shared: u32 }
+
+// Says that a response of `size` words has some word in its prefix, at this position.
+data Posting { response: Number, size: u32, position: u32 }
+
+pub type Index {
+  pub readonly threshold: Percent,
+  pub readonly sets: List<WordSet> = [],  // by response
+  postings: List<List<Posting>> = [],     // by rank
+}
+  // Every word of every prefix has its posting.
+  claim every response, set in @sets {
+    every position in 0..set.ranks.size {
+      if 100 * (set.ranks.size - position) >= @threshold * set.ranks.size {
+        is_posted(@postings, set.ranks, response, position)
+      }
+    }
+  }
+
+spec fn is_posted(postings: [List<Posting>], ranks: [Rank], response: Int, position: Int) -> Bool {
+  0 <= position < ranks.size
+    and ranks[position] < postings.size
+    and any posting in postings[ranks[position]] {
+      posting.response == response and posting.size == ranks.size and posting.position == position
+    }
+}
+
+pub fn Index.new(threshold: Percent) -> Index { Index { threshold } }
+
+// Adds the next response.
+pub fn Index.add(edit self, take set: WordSet) {
+  response = Number(@sets.size)
+  size = u32(set.ranks.size)
+  for position in 0..similarity.prefix_size(@threshold, size) {
+    rank = Int(set.ranks[position])
+    @postings.grow_to(rank + 1, [])
+    @postings[rank].push(Posting { response, size, position: u32(position) })
+  }
+
+  @sets.push(set)
+}
+
+// Returns the pairs that a response makes with the ones before it.
+pub fn Index.matches(self, response: Size) -> List<Match> {
+  require response < @sets.size
+
+  // No pair is missed.
+  tested claim every earlier in 0..response {
+    if is_pair(@threshold, @sets[response].ranks, @sets[earlier].ranks) {
+      any found in result { found.earlier == earlier }
+    }
+  }
+
+  // No pair is made up, and each has the right count.
+  tested claim every found in result {
+    found.earlier < response
+      and is_pair(@threshold, @sets[response].ranks, @sets[found.earlier].ranks)
+      and found.shared == shared_words(@sets[response].ranks, @sets[found.earlier].ranks)
+  }
+
+  // No pair is listed twice.
+  tested claim every at in 1..result.size { result[at - 1].earlier < result[at].earlier }
+
+  own = @sets[response].ranks
+  own_words = BitSet.of(own.map(rank => Size(rank)))
+  var matches = List<Match>()
+  for earlier in @candidates(response).list() {
+    other = @sets[earlier].ranks
+    needed = similarity.min_shared(@threshold, own.size, other.size)
+    if count_shared(own_words, other, needed) is some(shared) {
+      matches.push(Match { earlier: Number(earlier), shared: u32(shared) })
+    }
+  }
+
+  matches
+}
+
+// Returns the earlier responses that share a prefix word with this one, and pass both filters.
+fn Index.candidates(self, response: Size) -> BitSet {
+  require response < @sets.size
+
+  own = @sets[response].ranks
+  var candidates = BitSet.new()
+  for position in 0..similarity.prefix_size(@threshold, own.size) {
+    for posting in @postings[own[position]] {
+      if posting.response < response
+          and sizes_allow(@threshold, own.size, posting.size)
+          and positions_allow(@threshold, own.size, position, posting) {
+        candidates.add(posting.response)
+      }
+    }
+  }
+
+  candidates
+}
+
+// The length filter: would the two be a pair if the smaller set were wholly inside the larger?
+fn sizes_allow(threshold: Percent, a_size: Size, b_size: Size) -> Bool {
+  100 * min(a_size, b_size) >= threshold * max(a_size, b_size)
+}
+
+// The position filter: would the two be a pair if they shared all that they could from this word
+// on? That overlooks any rarer word that they share, but such a word has a posting of its own.
+fn positions_allow(threshold: Percent, size: Size, position: Size, other: Posting) -> Bool {
+  at_most = min(size - position, Int(other.size) - other.position)
+  100 * at_most >= threshold * (size + other.size - at_most)
+}
+
+// Returns how many of `other` are in `own`, or none as soon as that has to be less than `needed`.
+fn count_shared(own: BitSet, other: [Rank], needed: Int) -> Int? {
+  var possible: Int = other.size
+  for rank in other {
+    if possible < needed { break }
+    possible -= Int(not own.has(rank))
+  }
+
+  if possible >= needed { possible } else { none }
+}

@@ -1,0 +1,66 @@
+import random
+
+fn index_of(threshold: Percent, sets: [List<Rank>]) -> Index {
+  var index = Index.new(threshold)
+  for ranks in sets { index.add(WordSet.of(ranks)) }
+  index
+}
+
+// Compares every set with every earlier one, using none of the join's code.
+fn expect_exhaustive(threshold: Percent, sets: [List<Rank>]) {
+  index = index_of(threshold, sets)
+  plain_sets = sets.map(ranks => Set.of(ranks))
+  for later, a in plain_sets {
+    var expected = List<Match>()
+    for earlier, b in plain_sets[..later] {
+      shared = a.intersection(b).size
+      if shared > 0 and shared * 100 >= threshold * a.union(b).size {
+        expected.push(Match { earlier: Number(earlier), shared: u32(shared) })
+      }
+    }
+
+    expect index.matches(later) == expected
+  }
+}
+
+type FewRanks = Rank where it < 8
+
+test "the pairs are those of an exhaustive comparison" (
+  threshold: Percent,
+  sets: List<List<FewRanks>>,
+) {
+  expect_exhaustive(threshold, sets.map(set => set.map(rank => Rank(rank))))
+}
+
+test "so are those of all the sets of five words, at every threshold" {
+  sets = List.filled_by(32, bits => [Rank(0), 1, 2, 3, 4].filter(rank => (bits >> rank) & 1 == 1))
+  for threshold in 1..=100 { expect_exhaustive(threshold, sets) }
+}
+
+test "so are those of edited copies of a long letter" {
+  var rng = random.new(each(1, 2, 3)), sets = List<List<Rank>>()
+  for _ in 0..40 {
+    var letter = List.filled_by(60, at => Rank(at * 3))
+    for _ in 0..rng.below(12) { _ = letter.swap_remove(rng.below(letter.size)) }
+    for _ in 0..rng.below(12) { letter.push(Rank(rng.below(200))) }
+    sets.push(letter)
+  }
+
+  expect_exhaustive(each(70, 80, 90), sets)
+}
+
+// A filter that let everything through would give the same pairs, only slowly.
+test "sharing only common words doesn't make a candidate" {
+  index = index_of(80, [[9, 3, 2, 1, 0, 8], [7, 3, 2, 1, 0, 6]])
+  expect index.postings.sum(list => list.size) == 4
+  expect index.candidates(1).is_empty()
+}
+
+test "nor does sharing a rare word with a much shorter response" {
+  expect index_of(80, [[9, 0], [9, 3, 2, 1, 0]]).candidates(1).is_empty()
+}
+
+test "nor does sharing a rare word too late in both" {
+  expect index_of(80, [[9, 7, 2, 1, 0], [8, 7, 2, 1, 0]]).candidates(1).is_empty()
+  expect index_of(66, [[9, 7, 2, 1, 0], [8, 7, 2, 1, 0]]).candidates(1).list() == [0]
+}
