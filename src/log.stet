@@ -1,0 +1,73 @@
+// A file of records that only grows. Each record is its size, in eight bytes, and then its value.
+//
+// The file doesn't say where it ends. An Extent does, which the store saves elsewhere once the
+// records are on disk. So whatever a crash leaves past that point is never read.
+import bytes { Anywhere, Bytes }
+import crc
+import io
+
+const header_size = 8
+
+// The committed part of a log.
+pub data Extent { size: Size = 0, checksum: u32 = 0 }
+
+// The file doesn't hold what was committed to it.
+pub data Damaged { file: Text }
+
+pub Damaged is Shown {
+  fn text(self) -> LogLine {
+    "{@file} is damaged or missing, so restore the store from a backup"
+  }
+}
+
+// A log whose committed part has been checked. An empty log needn't have a file.
+pub type Reader { file: io.File?, size: Size }
+
+// Checks the whole log first, so that nothing is ever reported from one that's damaged.
+pub fn open(path: Path, extent: Extent) -> Reader {
+  if extent.size == 0 { return Reader { file: none, size: 0 } }
+
+  file = io.open(path) catch io.Error { reason: :missing, .. } { fail Damaged { file: "{path}" } }
+  var found = Extent {}
+  file.read_with(max_bytes: extent.size, piece => found = found.plus(piece))
+  if found != extent { fail Damaged { file: "{path}" } }
+  Reader { file, size: extent.size }
+}
+
+fn Extent.plus(self, added: [u8]) -> Extent {
+  Extent { size: @size + added.size, checksum: crc.crc32c(@checksum, added) }
+}
+
+// Passes on the records in order, holding only one in memory at a time.
+pub fn Reader.each<T: Bytes<Anywhere> + Owned, E>(self, visit: fn(take T) fails E) {
+  if @file is not some(file) { return }
+
+  var at: Size = 0
+  while at < @size {
+    record = read_record(file, at, @size) else fail Damaged { file: "{file.name}" }
+    visit(bytes.try_decode<T>(record) else fail Damaged { file: "{file.name}" })
+    at += header_size + record.size
+  }
+}
+
+fn read_record(file: io.File, at: Size, end: Size) -> List<u8>? {
+  header = try file.read_exact(at, header_size)
+  size = try Size.of(try header.le64(0))
+  if size > end - at - header_size { return none }
+  file.read_exact(at + header_size, size)
+}
+
+// Writes a record after the committed part, and returns the extent that would commit it.
+pub fn append<T: Bytes<Anywhere>>(path: Path, extent: Extent, value: T) -> Extent {
+  // The record is on disk before anything can commit it.
+  claim if succeeds { io.File.sync returned _ }
+
+  record = bytes.encode(value)
+  header = u64(record.size).le_bytes()
+  var file = io.open_to_write(path)
+  file.resize(extent.size)  // A run that was killed may have left part of a record.
+  file.write_at(extent.size, header)
+  file.write_at(extent.size + header_size, record)
+  file.sync()
+  extent.plus(header).plus(record)
+}
