@@ -1,0 +1,43 @@
+// The one file of a store that's ever replaced. It says how much of each log counts, so saving it
+// is what commits a change.
+import bytes { Bytes }
+import crc
+import io
+import ./log { Damaged }
+import ./similarity { Percent }
+
+pub const file_name = "manifest"
+const checksum_size = 4
+
+pub data Manifest { index: IndexState }
+
+pub Manifest is Bytes { is_saved = true }
+
+pub data IndexState { threshold: Percent }
+
+pub fn load(folder: Path) -> Manifest {
+  path: Path = "{folder}/{file_name}"
+  decode(io.read(path)) else fail Damaged { file: "{path}" }
+}
+
+pub fn save(folder: Path, manifest: Manifest) { io.save("{folder}/{file_name}", encode(manifest)) }
+
+fn encode(manifest: Manifest) -> List<u8> {
+  body = bytes.encode(manifest)
+  concat([crc.crc32c(0, body).le_bytes(), body])
+}
+
+fn decode(contents: [u8]) -> Manifest? {
+  checksum = try contents.le32(0)
+  body = contents[checksum_size..]
+  if crc.crc32c(0, body) != checksum { return none }
+  bytes.try_decode<Manifest>(body)
+}
+
+test "a manifest reads back" (manifest: Manifest) { expect decode(encode(manifest)) == manifest }
+
+test "one with a changed bit doesn't" (manifest: Manifest, position: u16) {
+  var contents = encode(manifest)
+  contents[Int(position) % contents.size] ^= 1
+  expect decode(contents) is none
+}
