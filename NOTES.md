@@ -25,3 +25,4 @@
 - A word is a run of letters and digits, with any apostrophes inside it. Case, invisible characters
   and the way a letter is encoded make no difference, but accents do. A hyphen separates words.
 - Each Chinese character or hiragana is a word by itself.
+- Headings are matched whatever their case. Ids are matched exactly, apart from spaces around them.
