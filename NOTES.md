@@ -26,3 +26,5 @@
   and the way a letter is encoded make no difference, but accents do. A hyphen separates words.
 - Each Chinese character or hiragana is a word by itself.
 - Headings are matched whatever their case. Ids are matched exactly, apart from spaces around them.
+- A cell of a report that a spreadsheet would run as a formula gets a `'` in front. What's stored
+  doesn't change.

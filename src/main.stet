@@ -1,5 +1,7 @@
 import cli
+import error
 import io
+import ./intake
 import ./reports
 import ./similarity { Percent }
 import ./store
@@ -7,18 +9,45 @@ import ./store
 // Finds the responses to a consultation that are nearly identical.
 type Command =
   | init(store: cli.File, InitOptions)  // make a store in a new or empty folder
-  | status(store: cli.File)             // print the store's totals
+  | add(store: cli.File, file: cli.FileOrDash, AddOptions)  // store the responses in a CSV file
+  | responses(store: cli.File)  // list the responses as they were received
+  | status(store: cli.File)  // print the store's totals
 
 data InitOptions {
   threshold: Percent = 80,  // how much of two responses' words they have to share
 }
 
+data AddOptions {
+  id_column: Text = "id",      // the heading above each response's reference
+  text_column: Text = "text",  // the heading above what it says
+}
+
 Command is cli.Cli
 InitOptions is cli.Cli { threshold as "--threshold PERCENT" }
+
+AddOptions is cli.Cli {
+  id_column as "--id-column NAME", text_column as "--text-column NAME"
+}
+
+fn add(folder: Path, file: Path?, options: AddOptions) {
+  contents = io.reader_or_stdin(file).read_all().into_text()
+    else fail error.other("the file isn't UTF-8, so save it as CSV UTF-8")
+  offered = intake.parse(contents, options.id_column, options.text_column)
+  row_count = offered.size
+
+  var writer = store.open_to_write(folder)
+  fresh = intake.only_new(writer.at_start.responses(), offered)
+  writer.add_responses(fresh)
+  Console.print(
+    "{fresh.size} added, {row_count - fresh.size} already stored, {writer.manifest.received} in all"
+  )
+}
 
 fn run(command: Command) {
   match command {
     :init(folder, options) => store.create(folder.path(), options.threshold)
+    :add(folder, file, options) => add(folder.path(), file.path(), options)
+    :responses(folder) => reports.print_responses(store.open(folder.path()))
     :status(folder) => Console.print(reports.status(store.open(folder.path()).manifest))
   }
 }

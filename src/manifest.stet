@@ -3,13 +3,13 @@
 import bytes { Bytes }
 import crc
 import io
-import ./log { Damaged }
+import ./log { Damaged, Extent }
 import ./similarity { Percent }
 
 pub const file_name = "manifest"
 const checksum_size = 4
 
-pub data Manifest { index: IndexState }
+pub data Manifest { received: Size = 0, responses: Extent = Extent {}, index: IndexState }
 
 pub Manifest is Bytes { is_saved = true }
 

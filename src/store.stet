@@ -1,9 +1,16 @@
 // A store is a folder that holds a consultation's responses, and the index that joins them.
+//
+// Every change appends to logs, syncs them, and then saves the manifest. Writers take turns.
+// Readers take no lock, since the part of a log that a manifest has committed never changes.
 import error
 import file_trees
 import io
+import ./intake { Response }
+import ./log
 import ./manifest { IndexState, Manifest }
 import ./similarity { Percent }
+
+fn responses_path(folder: Path) -> Path { "{folder}/responses.log" }
 
 // Refuses a folder with anything in it, since that may be a store that has lost its manifest.
 pub fn create(folder: Path, threshold: Percent) {
@@ -17,9 +24,12 @@ pub fn create(folder: Path, threshold: Percent) {
 }
 
 // The store as it was at one commit.
-pub type Snapshot { pub readonly manifest: Manifest }
+pub type Snapshot { pub readonly manifest: Manifest, responses_log: log.Reader }
 
-pub fn open(folder: Path) -> Snapshot { Snapshot { manifest: load_manifest(folder) } }
+pub fn open(folder: Path) -> Snapshot {
+  state = load_manifest(folder)
+  Snapshot { manifest: state, responses_log: log.open(responses_path(folder), state.responses) }
+}
 
 fn load_manifest(folder: Path) -> Manifest {
   manifest.load(folder) catch io.Error { reason: :missing, .. } { fail not_a_store(folder) }
@@ -27,4 +37,42 @@ fn load_manifest(folder: Path) -> Manifest {
 
 fn not_a_store(folder: Path) -> error.Error {
   error.other("{folder} isn't a store, since it has no manifest (`akin init` makes a store)")
+}
+
+// Returns the responses in the order in which they were received.
+pub fn Snapshot.responses(self) -> List<Response> {
+  var responses = List<Response>()
+  @responses_log.each((take added: List<Response>) => responses.append(added))
+  responses
+}
+
+// The right to change a store, which lasts until it's dropped.
+pub type Writer {
+  folder: Path,
+  lock: io.Lock,
+  pub readonly at_start: Snapshot,
+  pub readonly manifest: Manifest,
+}
+
+// Waits for any other writer to finish.
+pub fn open_to_write(folder: Path) -> Writer {
+  lock = io.lock("{folder}/") catch io.Error { reason: :missing, .. } { fail not_a_store(folder) }
+  at_start = open(folder)
+
+  // The last writer may have been killed before its manifest was durable, and this one relies on
+  // it.
+  io.sync(folder)
+  Writer { folder, lock, manifest: at_start.manifest, at_start }
+}
+
+// Stores all of these responses or none.
+pub fn Writer.add_responses(edit self, added: List<Response>) {
+  if added.is_empty() { return }
+  responses = log.append(responses_path(@folder), @manifest.responses, added)
+  @commit(Manifest { ..@manifest, responses, received: @manifest.received + added.size })
+}
+
+fn Writer.commit(edit self, next: Manifest) {
+  manifest.save(@folder, next)
+  @manifest = next
 }
