@@ -4,6 +4,7 @@
 // it has to come early in both, or too few would be left. So the index holds only the first few
 // words of each set, its prefix, and is searched only for the words of a prefix.
 import bitset { BitSet }
+import bytes { Bytes }
 import ./similarity { Percent, Rank, WordSet, is_enough, is_pair, shared_words }
 
 // Responses are numbered from 0, in the order in which they were received.
@@ -11,6 +12,8 @@ pub type Number = u32
 
 // An earlier response that's a pair with some later one, and how many words they share.
 pub data Match { earlier: Number, shared: u32 }
+
+pub Match is Bytes
 
 // Says that a response of `size` words has some word in its prefix, at this position.
 data Posting { response: Number, size: u32, position: u32 }

@@ -2,6 +2,7 @@ import cli
 import error
 import io
 import ./intake
+import ./joining
 import ./reports
 import ./similarity { Percent }
 import ./store
@@ -10,6 +11,8 @@ import ./store
 type Command =
   | init(store: cli.File, InitOptions)  // make a store in a new or empty folder
   | add(store: cli.File, file: cli.FileOrDash, AddOptions)  // store the responses in a CSV file
+  | join(store: cli.File, JoinOptions)  // find the pairs, starting where the last join stopped
+  | pairs(store: cli.File)  // list the pairs
   | responses(store: cli.File)  // list the responses as they were received
   | status(store: cli.File)  // print the store's totals
 
@@ -20,6 +23,11 @@ data InitOptions {
 data AddOptions {
   id_column: Text = "id",      // the heading above each response's reference
   text_column: Text = "text",  // the heading above what it says
+}
+
+data JoinOptions {
+  batch_size: joining.Count = 500,  // how many responses to commit at a time
+  max_batches: joining.Count?,      // stop after this many batches
 }
 
 Command is cli.Cli
@@ -43,10 +51,20 @@ fn add(folder: Path, file: Path?, options: AddOptions) {
   )
 }
 
+fn join(folder: Path, options: JoinOptions) {
+  var writer = store.open_to_write(folder)
+  joining.run(edit writer, options.batch_size, options.max_batches)
+  state = writer.manifest
+  pairs = state.index.pair_count.with_noun("pair", "pairs")
+  Console.print("{state.index.joined} joined, {state.waiting()} waiting, {pairs}")
+}
+
 fn run(command: Command) {
   match command {
     :init(folder, options) => store.create(folder.path(), options.threshold)
     :add(folder, file, options) => add(folder.path(), file.path(), options)
+    :join(folder, options) => join(folder.path(), options)
+    :pairs(folder) => reports.print_pairs(store.open(folder.path()))
     :responses(folder) => reports.print_responses(store.open(folder.path()))
     :status(folder) => Console.print(reports.status(store.open(folder.path()).manifest))
   }

@@ -122,3 +122,41 @@ test "two files that are added at once are both kept" with scenarios {
     check_concurrent("add s monday.csv", "add s tuesday.csv", reads: ["responses s"])
   })
 }
+
+const week_of_pairs = """
+  earlier,later,shared,combined,percent
+  ann,cat,9,11,81
+  cat,dan,9,11,81
+
+  """
+
+test "later responses are paired with earlier ones" with scenarios {
+  with_store(() => {
+    expect output("join s") == "3 joined, 0 waiting, 1 pair\n"
+    _ = output("add s tuesday.csv")
+    expect output("join s") == "5 joined, 0 waiting, 2 pairs\n"
+    expect output("join s") == "5 joined, 0 waiting, 2 pairs\n"
+    expect output("pairs s") == week_of_pairs
+    expect output("status s")
+      == "threshold: 80%\nreceived: 5\njoined: 5\nwaiting: 0\nwords: 15\npairs: 2\n"
+  })
+}
+
+test "a join that was stopped resumes, and until then there's no report" with scenarios {
+  with_store(() => {
+    _ = output("add s tuesday.csv")
+    expect output("join s --batch-size 2 --max-batches 2") == "4 joined, 1 waiting, 2 pairs\n"
+    expect_refusal("pairs s", "only 4 of 5 responses are joined, so run `akin join` first")
+    _ = output("join s")
+    expect output("pairs s") == week_of_pairs
+  })
+}
+
+test "whatever fails, a batch is committed whole or not at all" with scenarios {
+  has_earlier_batch = each(false, true)
+  with_store(() => {
+    if has_earlier_batch { _ = output("join s") }
+    _ = output("add s tuesday.csv")
+    check_all_or_nothing("join s", reads: ["status s", "pairs s"])
+  })
+}

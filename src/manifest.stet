@@ -10,10 +10,21 @@ pub const file_name = "manifest"
 const checksum_size = 4
 
 pub data Manifest { received: Size = 0, responses: Extent = Extent {}, index: IndexState }
+  where index.joined <= received
 
 pub Manifest is Bytes { is_saved = true }
 
-pub data IndexState { threshold: Percent }
+// The index holds the first `joined` responses, and all the pairs among them.
+pub data IndexState {
+  threshold: Percent,
+  joined: Size = 0,
+  word_count: Size = 0,
+  pair_count: Size = 0,
+  words: Extent = Extent {},
+  pairs: Extent = Extent {},
+}
+
+pub fn Manifest.waiting(self) -> Size { @received - @index.joined }
 
 pub fn load(folder: Path) -> Manifest {
   path: Path = "{folder}/{file_name}"

@@ -1,5 +1,6 @@
 // What the commands print.
 import csv
+import error
 import io
 import ./manifest { Manifest }
 import ./store { Snapshot }
@@ -8,6 +9,10 @@ pub fn status(state: Manifest) -> Text {
   """
     threshold: {state.index.threshold}%
     received: {state.received}
+    joined: {state.index.joined}
+    waiting: {state.waiting()}
+    words: {state.index.word_count}
+    pairs: {state.index.pair_count}
     """
 }
 
@@ -28,5 +33,33 @@ pub fn print_responses(snapshot: Snapshot) {
   responses = snapshot.responses()
   print_table(["id", "text"], print_row => {
     for response in responses { print_row([response.id, response.text]) }
+  })
+}
+
+// A report on only some of the responses would look just like a whole one.
+fn check_joined(state: Manifest) {
+  if state.waiting() > 0 {
+    fail error.other(
+      "only {state.index.joined} of {state.received} responses are joined, so run `akin join` first"
+    )
+  }
+}
+
+pub fn print_pairs(snapshot: Snapshot) {
+  check_joined(snapshot.manifest)
+  responses = snapshot.responses()
+  sizes = snapshot.indexed().sets.map(set => set.ranks.size)
+  print_table(["earlier", "later", "shared", "combined", "percent"], print_row => {
+    snapshot.each_pair((later, found) => {
+      shared = Int(found.shared)
+      combined = sizes[found.earlier] + sizes[later] - shared
+      print_row([
+        responses[found.earlier].id,
+        responses[later].id,
+        "{shared}",
+        "{combined}",
+        "{100 * shared / combined}",
+      ])
+    })
   })
 }

@@ -2,15 +2,25 @@
 //
 // Every change appends to logs, syncs them, and then saves the manifest. Writers take turns.
 // Readers take no lock, since the part of a log that a manifest has committed never changes.
+import bytes { Bytes }
 import error
 import file_trees
 import io
+import ./index { Match }
 import ./intake { Response }
 import ./log
 import ./manifest { IndexState, Manifest }
-import ./similarity { Percent }
+import ./similarity { Percent, WordSet }
 
 fn responses_path(folder: Path) -> Path { "{folder}/responses.log" }
+fn words_path(folder: Path) -> Path { "{folder}/words.log" }
+fn pairs_path(folder: Path) -> Path { "{folder}/pairs.log" }
+
+// What some batches added to the index: the next words of the order, and the next responses' sets.
+// The postings aren't saved, since the sets give them back in one quick pass.
+pub data Indexed { words: List<Text>, sets: List<WordSet> }
+
+Indexed is Bytes
 
 // Refuses a folder with anything in it, since that may be a store that has lost its manifest.
 pub fn create(folder: Path, threshold: Percent) {
@@ -24,11 +34,21 @@ pub fn create(folder: Path, threshold: Percent) {
 }
 
 // The store as it was at one commit.
-pub type Snapshot { pub readonly manifest: Manifest, responses_log: log.Reader }
+pub type Snapshot {
+  pub readonly manifest: Manifest,
+  responses_log: log.Reader,
+  words_log: log.Reader,
+  pairs_log: log.Reader,
+}
 
 pub fn open(folder: Path) -> Snapshot {
   state = load_manifest(folder)
-  Snapshot { manifest: state, responses_log: log.open(responses_path(folder), state.responses) }
+  Snapshot {
+    manifest: state,
+    responses_log: log.open(responses_path(folder), state.responses),
+    words_log: log.open(words_path(folder), state.index.words),
+    pairs_log: log.open(pairs_path(folder), state.index.pairs),
+  }
 }
 
 fn load_manifest(folder: Path) -> Manifest {
@@ -44,6 +64,27 @@ pub fn Snapshot.responses(self) -> List<Response> {
   var responses = List<Response>()
   @responses_log.each((take added: List<Response>) => responses.append(added))
   responses
+}
+
+pub fn Snapshot.indexed(self) -> Indexed {
+  var whole = Indexed { words: [], sets: [] }
+  @words_log.each((take batch: Indexed) => {
+    whole.words.append(take batch.words)
+    whole.sets.append(take batch.sets)
+  })
+
+  whole
+}
+
+// Passes on each pair, as its later response and that one's match. There may be many millions.
+pub fn Snapshot.each_pair<E>(self, visit: fn(Size, Match) fails E) {
+  var later: Size = 0
+  @pairs_log.each((take batch: List<List<Match>>) => {
+    for matches in batch {
+      for found in matches { visit(later, found) }
+      later += 1
+    }
+  })
 }
 
 // The right to change a store, which lasts until it's dropped.
@@ -70,6 +111,23 @@ pub fn Writer.add_responses(edit self, added: List<Response>) {
   if added.is_empty() { return }
   responses = log.append(responses_path(@folder), @manifest.responses, added)
   @commit(Manifest { ..@manifest, responses, received: @manifest.received + added.size })
+}
+
+// Stores the next responses' word sets along with their pairs, or else neither.
+pub fn Writer.commit_batch(edit self, batch: Indexed, matches: List<List<Match>>) {
+  require matches.size == batch.sets.size
+
+  was = @manifest.index
+  next = IndexState {
+    ..was,
+    joined: was.joined + batch.sets.size,
+    word_count: was.word_count + batch.words.size,
+    pair_count: was.pair_count + matches.sum(found => found.size),
+    words: log.append(words_path(@folder), was.words, batch),
+    pairs: log.append(pairs_path(@folder), was.pairs, matches),
+  }
+
+  @commit(Manifest { ..@manifest, index: next })
 }
 
 fn Writer.commit(edit self, next: Manifest) {
