@@ -3,6 +3,8 @@
 // Take the rarest word that a pair shares. Every other shared word comes after it in both sets, so
 // it has to come early in both, or too few would be left. So the index holds only the first few
 // words of each set, its prefix, and is searched only for the words of a prefix.
+part proofs/index
+
 import bitset { BitSet }
 import bytes { Bytes }
 import ./similarity { Percent, Rank, WordSet, is_enough, is_pair, shared_words }
@@ -44,9 +46,14 @@ pub fn Index.new(threshold: Percent) -> Index { Index { threshold } }
 
 // Adds the next response.
 pub fn Index.add(edit self, take set: WordSet) {
+  claim @sets == old @sets + [old set] and @threshold == old @threshold
+
   response = Number(@sets.size)
   size = u32(set.ranks.size)
   for position in 0..similarity.prefix_size(@threshold, size) {
+    invariant keeps_postings(old @postings, @postings)
+    invariant every done in 0..position { is_posted(@postings, set.ranks, response, done) }
+
     rank = Int(set.ranks[position])
     @postings.grow_to(rank + 1, [])
     @postings[rank].push(Posting { response, size, position: u32(position) })
@@ -60,27 +67,45 @@ pub fn Index.matches(self, response: Size) -> List<Match> {
   require response < @sets.size
 
   // No pair is missed.
-  tested claim every earlier in 0..response {
+  claim every earlier in 0..response {
     if is_pair(@threshold, @sets[response].ranks, @sets[earlier].ranks) {
       any found in result { found.earlier == earlier }
     }
   }
 
   // No pair is made up, and each has the right count.
-  tested claim every found in result {
+  claim every found in result {
     found.earlier < response
       and is_pair(@threshold, @sets[response].ranks, @sets[found.earlier].ranks)
       and found.shared == shared_words(@sets[response].ranks, @sets[found.earlier].ranks)
   }
 
   // No pair is listed twice.
-  tested claim every at in 1..result.size { result[at - 1].earlier < result[at].earlier }
+  claim every at in 1..result.size { result[at - 1].earlier < result[at].earlier }
 
   own = @sets[response].ranks
   own_words = BitSet.of(own.map(rank => Size(rank)))
   var matches = List<Match>()
-  for earlier in @candidates(response).list() {
+  candidates = @candidates(response).list()
+  prove every rank: Rank { own_words.has(rank) == own.has(rank) }
+  for at, earlier in candidates {
+    invariant every done in 0..at {
+      if is_pair(@threshold, own, @sets[candidates[done]].ranks) {
+        any found in matches { found.earlier == candidates[done] }
+      }
+    }
+
+    invariant every found in matches {
+      found.earlier < response
+        and is_pair(@threshold, own, @sets[found.earlier].ranks)
+        and found.shared == shared_words(own, @sets[found.earlier].ranks)
+    }
+
+    invariant every found in matches { at > 0 and found.earlier <= candidates[at - 1] }
+    invariant every next in 1..matches.size { matches[next - 1].earlier < matches[next].earlier }
+
     other = @sets[earlier].ranks
+    prove other.count(rank => own_words.has(rank)) == shared_words(own, other)
     needed = similarity.min_shared(@threshold, own.size, other.size)
     if count_shared(own_words, other, needed) is some(shared) {
       matches.push(Match { earlier: Number(earlier), shared: u32(shared) })
@@ -93,11 +118,44 @@ pub fn Index.matches(self, response: Size) -> List<Match> {
 // Returns the earlier responses that share a prefix word with this one, and pass both filters.
 fn Index.candidates(self, response: Size) -> BitSet {
   require response < @sets.size
+  claim every number: Int {
+    if result.has(number) { number < response }
+  }
+
+  claim every earlier in 0..response {
+    if is_pair(@threshold, @sets[response].ranks, @sets[earlier].ranks) { result.has(earlier) }
+  }
 
   own = @sets[response].ranks
   var candidates = BitSet.new()
   for position in 0..similarity.prefix_size(@threshold, own.size) {
-    for posting in @postings[own[position]] {
+    invariant every number: Int {
+      if candidates.has(number) { number < response }
+    }
+
+    invariant every earlier in 0..response {
+      every done in 0..position {
+        if is_reachable(self, own, earlier, done) { candidates.has(earlier) }
+      }
+    }
+
+    spec before = candidates
+    postings = @postings[own[position]]
+    for at, posting in postings {
+      invariant every number: Int {
+        if candidates.has(number) { number < response }
+      }
+
+      invariant every number: Int {
+        if before.has(number) { candidates.has(number) }
+      }
+
+      invariant every seen in postings[..at] {
+        if seen.response < response and passes_filters(@threshold, own.size, position, seen) {
+          candidates.has(seen.response)
+        }
+      }
+
       if posting.response < response
           and sizes_allow(@threshold, own.size, posting.size)
           and positions_allow(@threshold, own.size, position, posting) {
@@ -106,11 +164,21 @@ fn Index.candidates(self, response: Size) -> BitSet {
     }
   }
 
+  prove every earlier in 0..response {
+    if is_pair(@threshold, own, @sets[earlier].ranks) { candidates.has(earlier) }
+  } by {
+    a_pair_is_reachable(self, response, earlier)
+  }
+
   candidates
 }
 
 // The length filter: would the two be a pair if the smaller set were wholly inside the larger?
 fn sizes_allow(threshold: Percent, a_size: Size, b_size: Size) -> Bool {
+  claim if a_size > 0 and b_size > 0 {
+    result == is_enough(threshold, min(a_size, b_size), a_size, b_size)
+  }
+
   100 * min(a_size, b_size) >= threshold * max(a_size, b_size)
 }
 
@@ -123,8 +191,13 @@ fn positions_allow(threshold: Percent, size: Size, position: Size, other: Postin
 
 // Returns how many of `other` are in `own`, or none as soon as that has to be less than `needed`.
 fn count_shared(own: BitSet, other: [Rank], needed: Int) -> Int? {
+  spec shared = other.count(rank => own.has(rank))
+  claim if shared >= needed { result == shared } else { result is none }
+
   var possible: Int = other.size
-  for rank in other {
+  for at, rank in other {
+    invariant possible == other[..at].count(each => own.has(each)) + other.size - at
+
     if possible < needed { break }
     possible -= Int(not own.has(rank))
   }

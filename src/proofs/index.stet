@@ -1,0 +1,113 @@
+// Why the prefixes and the filters can't lose a pair.
+part of index
+
+spec fn is_rarest_first(ranks: [Rank]) -> Bool {
+  every j in 0..ranks.size {
+    every i in 0..j { ranks[i] > ranks[j] }
+  }
+}
+
+proof fn sets_are_rarest_first(set: WordSet) { claim is_rarest_first(set.ranks) }
+
+// If the words of b from j on all come after the first i of a, each one that's shared needs its own
+// place in the rest of a.
+proof fn shared_words_fit(a: [Rank], b: [Rank], i: Int, j: Int) {
+  require is_rarest_first(a), is_rarest_first(b), 0 <= i <= a.size, 0 <= j <= b.size
+  require j == b.size or every k in 0..i { a[k] > b[j] }
+  claim shared_words(a, b[j..]) <= a.size - i
+  decreases b.size - j
+
+  if j < b.size {
+    prove shared_words(a, b[j..]) == Int(a.has(b[j])) + shared_words(a, b[j + 1..])
+    if a.find(b[j]) is some(k) {
+      shared_words_fit(a, b, k + 1, j + 1)
+    } else {
+      shared_words_fit(a, b, i, j + 1)
+    }
+  }
+}
+
+// The rarest shared word is at i in a and at j in b, and the others all come after it.
+spec fn starts_overlap(a: [Rank], b: [Rank], i: Int, j: Int) -> Bool {
+  0 <= i < a.size
+    and 0 <= j < b.size
+    and a[i] == b[j]
+    and shared_words(a, b) <= min(a.size - i, b.size - j)
+}
+
+spec fn overlap_start(a: [Rank], b: [Rank]) -> (Int, Int) {
+  j = b.find_where(rank => a.has(rank)) else return (0, 0)
+  (a.find(b[j]) else 0, j)
+}
+
+proof fn overlap_has_a_start(a: [Rank], b: [Rank]) {
+  require is_rarest_first(a), is_rarest_first(b), shared_words(a, b) > 0
+  claim starts_overlap(a, b, overlap_start(a, b).0, overlap_start(a, b).1)
+
+  (i, j) = overlap_start(a, b)
+  prove 0 <= i < a.size and 0 <= j < b.size and a[i] == b[j]
+  prove shared_words(a, b[..j]) == 0
+  prove shared_words(a, b) == shared_words(a, b[j..])
+  shared_words_fit(a, b, i, j)
+}
+
+// Both filters, and both prefixes, only ask whether some upper bound on the overlap is enough.
+proof fn a_bound_is_enough(
+  threshold: Percent,
+  shared: Int,
+  a_size: Int,
+  b_size: Int,
+  a_left: Int,
+  b_left: Int,
+) {
+  require is_enough(threshold, shared, a_size, b_size)
+  require shared <= a_left <= a_size, shared <= b_left <= b_size
+  claim 100 * a_left >= threshold * a_size and 100 * b_left >= threshold * b_size
+  claim is_enough(threshold, min(a_size, b_size), a_size, b_size)
+  claim is_enough(threshold, min(a_left, b_left), a_size, b_size)
+}
+
+// The search meets the earlier response under the rarest word that the two share.
+spec fn is_reachable(index: Index, own: [Rank], earlier: Int, position: Int) -> Bool {
+  0 <= position < own.size
+    and 100 * (own.size - position) >= index.threshold * own.size
+    and own[position] < index.postings.size
+    and any posting in index.postings[own[position]] {
+      posting.response == earlier and passes_filters(index.threshold, own.size, position, posting)
+    }
+}
+
+spec fn passes_filters(threshold: Int, size: Int, position: Int, other: Posting) -> Bool {
+  is_enough(threshold, min(size, other.size), size, other.size)
+    and is_enough(
+      threshold,
+      min(size - position, Int(other.size) - other.position),
+      size,
+      other.size,
+    )
+}
+
+proof fn a_pair_is_reachable(index: Index, response: Int, earlier: Int) {
+  require 0 <= earlier < response < index.sets.size
+  require is_pair(index.threshold, index.sets[response].ranks, index.sets[earlier].ranks)
+  claim is_reachable(
+    index,
+    index.sets[response].ranks,
+    earlier,
+    overlap_start(index.sets[response].ranks, index.sets[earlier].ranks).0,
+  )
+
+  a = index.sets[response].ranks
+  b = index.sets[earlier].ranks
+  sets_are_rarest_first(index.sets[response])
+  sets_are_rarest_first(index.sets[earlier])
+  overlap_has_a_start(a, b)
+  (i, j) = overlap_start(a, b)
+  a_bound_is_enough(index.threshold, shared_words(a, b), a.size, b.size, a.size - i, b.size - j)
+  prove is_posted(index.postings, b, earlier, j)
+}
+
+spec fn keeps_postings(before: [List<Posting>], after: [List<Posting>]) -> Bool {
+  before.size <= after.size
+    and every rank, postings in before { postings.is_prefix_of(after[rank]) }
+}
