@@ -13,6 +13,7 @@ type Command =
   | add(store: cli.File, file: cli.FileOrDash, AddOptions)  // store the responses in a CSV file
   | join(store: cli.File, JoinOptions)  // find the pairs, starting where the last join stopped
   | pairs(store: cli.File)  // list the pairs
+  | groups(store: cli.File)  // list each response's group
   | responses(store: cli.File)  // list the responses as they were received
   | status(store: cli.File)  // print the store's totals
 
@@ -65,6 +66,7 @@ fn run(command: Command) {
     :add(folder, file, options) => add(folder.path(), file.path(), options)
     :join(folder, options) => join(folder.path(), options)
     :pairs(folder) => reports.print_pairs(store.open(folder.path()))
+    :groups(folder) => reports.print_groups(store.open(folder.path()))
     :responses(folder) => reports.print_responses(store.open(folder.path()))
     :status(folder) => Console.print(reports.status(store.open(folder.path()).manifest))
   }

@@ -160,3 +160,13 @@ test "whatever fails, a batch is committed whole or not at all" with scenarios {
     check_all_or_nothing("join s", reads: ["status s", "pairs s"])
   })
 }
+
+test "a later response extends a group, and every response has one" with scenarios {
+  with_store(() => {
+    _ = output("join s")
+    _ = output("add s tuesday.csv")
+    expect_refusal("groups s", "only 3 of 5 responses are joined, so run `akin join` first")
+    _ = output("join s")
+    expect output("groups s") == "group,size,id\n1,3,ann\n1,3,cat\n1,3,dan\n2,1,bob\n3,1,eve\n"
+  })
+}

@@ -2,6 +2,7 @@
 import csv
 import error
 import io
+import ./groups { Grouping }
 import ./manifest { Manifest }
 import ./store { Snapshot }
 
@@ -61,5 +62,25 @@ pub fn print_pairs(snapshot: Snapshot) {
         "{100 * shared / combined}",
       ])
     })
+  })
+}
+
+fn groups_of(snapshot: Snapshot) -> List<List<Size>> {
+  check_joined(snapshot.manifest)
+  var grouping = Grouping.new(snapshot.manifest.received)
+  snapshot.each_pair((later, found) => grouping.link(found.earlier, later))
+  grouping.groups()
+}
+
+// Prints a row for every response, even one that's in a group by itself.
+pub fn print_groups(snapshot: Snapshot) {
+  groups = groups_of(snapshot)
+  responses = snapshot.responses()
+  print_table(["group", "size", "id"], print_row => {
+    for at, members in groups {
+      for member in members {
+        print_row(["{at + 1}", "{members.size}", responses[member].id])
+      }
+    }
   })
 }
