@@ -14,6 +14,7 @@ type Command =
   | join(store: cli.File, JoinOptions)  // find the pairs, starting where the last join stopped
   | pairs(store: cli.File)  // list the pairs
   | groups(store: cli.File)  // list each response's group
+  | words(store: cli.File, WordsOptions)  // list each response's distinctive words
   | responses(store: cli.File)  // list the responses as they were received
   | status(store: cli.File)  // print the store's totals
 
@@ -29,6 +30,10 @@ data AddOptions {
 data JoinOptions {
   batch_size: joining.Count = 500,  // how many responses to commit at a time
   max_batches: joining.Count?,      // stop after this many batches
+}
+
+data WordsOptions {
+  top: Size = 10,  // how many words to list for each response
 }
 
 Command is cli.Cli
@@ -67,6 +72,7 @@ fn run(command: Command) {
     :join(folder, options) => join(folder.path(), options)
     :pairs(folder) => reports.print_pairs(store.open(folder.path()))
     :groups(folder) => reports.print_groups(store.open(folder.path()))
+    :words(folder, options) => reports.print_words(store.open(folder.path()), options.top)
     :responses(folder) => reports.print_responses(store.open(folder.path()))
     :status(folder) => Console.print(reports.status(store.open(folder.path()).manifest))
   }

@@ -170,3 +170,20 @@ test "a later response extends a group, and every response has one" with scenari
     expect output("groups s") == "group,size,id\n1,3,ann\n1,3,cat\n1,3,dan\n2,1,bob\n3,1,eve\n"
   })
 }
+
+test "distinctive words are listed by group" with scenarios {
+  with_store(() => {
+    _ = output("add s tuesday.csv")
+    expect_refusal("words s", "only 0 of 5 responses are joined, so run `akin join` first")
+    _ = output("join s")
+    expect output("words s --top 2") == """
+      group,id,count,words
+      1,ann,1,sunday
+      1,cat,0,
+      1,dan,1,village
+      2,bob,3,a build
+      3,eve,0,
+
+      """
+  })
+}

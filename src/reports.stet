@@ -2,6 +2,7 @@
 import csv
 import error
 import io
+import ./distinctive
 import ./groups { Grouping }
 import ./manifest { Manifest }
 import ./store { Snapshot }
@@ -80,6 +81,22 @@ pub fn print_groups(snapshot: Snapshot) {
     for at, members in groups {
       for member in members {
         print_row(["{at + 1}", "{members.size}", responses[member].id])
+      }
+    }
+  })
+}
+
+// Each row says how many distinctive words there are, and lists the `top` rarest.
+pub fn print_words(snapshot: Snapshot, top: Size) {
+  groups = groups_of(snapshot)
+  responses = snapshot.responses()
+  indexed = snapshot.indexed()
+  found = distinctive.by_response(indexed.words, indexed.sets, groups)
+  print_table(["group", "id", "count", "words"], print_row => {
+    for at, members in groups {
+      for member in members {
+        listed = found[member].first_items(top).map(rank => indexed.words[rank][..]).join(" ")
+        print_row(["{at + 1}", responses[member].id, "{found[member].size}", listed])
       }
     }
   })
