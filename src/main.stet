@@ -3,6 +3,7 @@ import error
 import io
 import ./intake
 import ./joining
+import ./manifest { Manifest }
 import ./reports
 import ./similarity { Percent }
 import ./store
@@ -16,6 +17,7 @@ type Command =
   | groups(store: cli.File)  // list each response's group
   | words(store: cli.File, WordsOptions)  // list each response's distinctive words
   | responses(store: cli.File)  // list the responses as they were received
+  | reindex(store: cli.File, ReindexOptions)  // start a new index, and keep the responses
   | status(store: cli.File)  // print the store's totals
 
 data InitOptions {
@@ -36,8 +38,14 @@ data WordsOptions {
   top: Size = 10,  // how many words to list for each response
 }
 
+data ReindexOptions {
+  threshold: Percent?,  // a new threshold
+}
+
 Command is cli.Cli
 InitOptions is cli.Cli { threshold as "--threshold PERCENT" }
+
+ReindexOptions is cli.Cli { threshold as "--threshold PERCENT" }
 
 AddOptions is cli.Cli {
   id_column as "--id-column NAME", text_column as "--text-column NAME"
@@ -60,7 +68,16 @@ fn add(folder: Path, file: Path?, options: AddOptions) {
 fn join(folder: Path, options: JoinOptions) {
   var writer = store.open_to_write(folder)
   joining.run(edit writer, options.batch_size, options.max_batches)
-  state = writer.manifest
+  print_progress(writer.manifest)
+}
+
+fn reindex(folder: Path, options: ReindexOptions) {
+  var writer = store.open_to_write(folder)
+  writer.replace_index(options.threshold else writer.manifest.index.threshold)
+  print_progress(writer.manifest)
+}
+
+fn print_progress(state: Manifest) {
   pairs = state.index.pair_count.with_noun("pair", "pairs")
   Console.print("{state.index.joined} joined, {state.waiting()} waiting, {pairs}")
 }
@@ -74,6 +91,7 @@ fn run(command: Command) {
     :groups(folder) => reports.print_groups(store.open(folder.path()))
     :words(folder, options) => reports.print_words(store.open(folder.path()), options.top)
     :responses(folder) => reports.print_responses(store.open(folder.path()))
+    :reindex(folder, options) => reindex(folder.path(), options)
     :status(folder) => Console.print(reports.status(store.open(folder.path()).manifest))
   }
 }

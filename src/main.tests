@@ -1,6 +1,6 @@
 // These tests run the real main on a simulated machine.
 import server/scenarios {
-  CommandResult, check_all_or_nothing, check_concurrent, run_command, write_file,
+  CommandResult, check_all_or_nothing, check_concurrent, read_file_bytes, run_command, write_file,
 }
 
 const monday = """
@@ -185,5 +185,45 @@ test "distinctive words are listed by group" with scenarios {
       3,eve,0,
 
       """
+  })
+}
+
+test "a new index has its own threshold, and the same responses" with scenarios {
+  with_store(() => {
+    _ = output("join s")
+    expect output("reindex s --threshold 82") == "0 joined, 3 waiting, 0 pairs\n"
+    expect read_file_bytes("s/words-1.log") is none and read_file_bytes("s/pairs-1.log") is none
+    expect output("join s") == "3 joined, 0 waiting, 0 pairs\n"
+    _ = output("reindex s")
+    expect output("status s").starts_with("threshold: 82%\n")
+    expect output("responses s") == monday
+  })
+}
+
+test "whatever fails, the index is the old one or the new one" with scenarios {
+  with_store(() => {
+    _ = output("join s")
+    check_all_or_nothing("reindex s --threshold 90", reads: ["status s", "pairs s", "responses s"])
+  })
+}
+
+table Concurrent | arguments: Str {
+  add            | "add s late.csv"
+  join           | "join s"
+  reindex        | "reindex s --threshold 90"
+  status         | "status s"
+  pairs          | "pairs s"
+}
+
+test "two commands at once act as if one ran after the other" (
+  first: Concurrent,
+  second: Concurrent,
+  has_waiting: Bool,
+) with scenarios {
+  with_store(() => {
+    write_file("late.csv", "id,text\nfay,Build a bypass\n")
+    _ = output("join s")
+    if has_waiting { _ = output("add s tuesday.csv") }
+    check_concurrent(first.arguments, second.arguments, reads: ["status s", "pairs s"])
   })
 }

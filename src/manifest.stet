@@ -16,6 +16,7 @@ pub Manifest is Bytes { is_saved = true }
 
 // The index holds the first `joined` responses, and all the pairs among them.
 pub data IndexState {
+  generation: Size = 1,  // Each new index has the next number, and files of its own.
   threshold: Percent,
   joined: Size = 0,
   word_count: Size = 0,

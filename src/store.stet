@@ -13,8 +13,8 @@ import ./manifest { IndexState, Manifest }
 import ./similarity { Percent, WordSet }
 
 fn responses_path(folder: Path) -> Path { "{folder}/responses.log" }
-fn words_path(folder: Path) -> Path { "{folder}/words.log" }
-fn pairs_path(folder: Path) -> Path { "{folder}/pairs.log" }
+fn words_path(folder: Path, generation: Int) -> Path { "{folder}/words-{generation}.log" }
+fn pairs_path(folder: Path, generation: Int) -> Path { "{folder}/pairs-{generation}.log" }
 
 // What some batches added to the index: the next words of the order, and the next responses' sets.
 // The postings aren't saved, since the sets give them back in one quick pass.
@@ -42,12 +42,22 @@ pub type Snapshot {
 }
 
 pub fn open(folder: Path) -> Snapshot {
-  state = load_manifest(folder)
+  loop {
+    state = load_manifest(folder)
+    return open_logs(folder, state) catch log.Damaged(damage) {
+      // A new index may have replaced this one, and removed its files, since the manifest was read.
+      if load_manifest(folder).index.generation == state.index.generation { fail damage }
+      continue
+    }
+  }
+}
+
+fn open_logs(folder: Path, state: Manifest) -> Snapshot {
   Snapshot {
     manifest: state,
     responses_log: log.open(responses_path(folder), state.responses),
-    words_log: log.open(words_path(folder), state.index.words),
-    pairs_log: log.open(pairs_path(folder), state.index.pairs),
+    words_log: log.open(words_path(folder, state.index.generation), state.index.words),
+    pairs_log: log.open(pairs_path(folder, state.index.generation), state.index.pairs),
   }
 }
 
@@ -94,6 +104,10 @@ pub type Writer {
   pub readonly at_start: Snapshot,
   pub readonly manifest: Manifest,
 }
+  // Joining and starting a new index leave the responses, and their total, as they were.
+  claim every method except [add_responses, commit] {
+    @manifest.received == old @manifest.received and @manifest.responses == old @manifest.responses
+  }
 
 // Waits for any other writer to finish.
 pub fn open_to_write(folder: Path) -> Writer {
@@ -103,6 +117,7 @@ pub fn open_to_write(folder: Path) -> Writer {
   // The last writer may have been killed before its manifest was durable, and this one relies on
   // it.
   io.sync(folder)
+  remove_previous_index(folder, at_start.manifest.index)
   Writer { folder, lock, manifest: at_start.manifest, at_start }
 }
 
@@ -123,11 +138,25 @@ pub fn Writer.commit_batch(edit self, batch: Indexed, matches: List<List<Match>>
     joined: was.joined + batch.sets.size,
     word_count: was.word_count + batch.words.size,
     pair_count: was.pair_count + matches.sum(found => found.size),
-    words: log.append(words_path(@folder), was.words, batch),
-    pairs: log.append(pairs_path(@folder), was.pairs, matches),
+    words: log.append(words_path(@folder, was.generation), was.words, batch),
+    pairs: log.append(pairs_path(@folder, was.generation), was.pairs, matches),
   }
 
   @commit(Manifest { ..@manifest, index: next })
+}
+
+// Ends the index's life, and starts an empty one. It's the only way to a new order or threshold.
+pub fn Writer.replace_index(edit self, threshold: Percent) {
+  next = IndexState { generation: @manifest.index.generation + 1, threshold }
+  @commit(Manifest { ..@manifest, index: next })
+  remove_previous_index(@folder, next)
+}
+
+// Every writer starts with this too, in case the one that replaced the index was killed.
+fn remove_previous_index(folder: Path, current: IndexState) {
+  if current.generation == 1 { return }
+  io.remove(words_path(folder, current.generation - 1))
+  io.remove(pairs_path(folder, current.generation - 1))
 }
 
 fn Writer.commit(edit self, next: Manifest) {
