@@ -2,6 +2,7 @@
 import server/scenarios {
   CommandResult, check_all_or_nothing, check_concurrent, read_file_bytes, run_command, write_file,
 }
+import ./model { Model }
 
 const monday = """
   id,text
@@ -225,5 +226,73 @@ test "two commands at once act as if one ran after the other" (
     _ = output("join s")
     if has_waiting { _ = output("add s tuesday.csv") }
     check_concurrent(first.arguments, second.arguments, reads: ["status s", "pairs s"])
+  })
+}
+
+// With so few words, most responses overlap.
+type Word = bus | fare | late | route | stop | town
+type Few = Int where 1 <= it <= 3
+
+type Step = add(List<List<Word>>) | join(batch_size: Few, max_batches: Few) | reindex(Percent)
+
+test "after any commands, the reports are a plain model's" (percent: Percent, steps: List<Step>)
+    with scenarios {
+  with_tool(() => {
+    var expected = Model { percent }
+    _ = output("init s --threshold {percent}")
+    for step in steps {
+      match step {
+        :add(responses) => {
+          var file = "id,text\n"
+          for response in responses {
+            words = response.map(word => "{word.name}")
+            file.add("r{expected.responses.size},{words.join(" ")}\n")
+            expected.responses.push(Set.of(words))
+          }
+
+          write_file("in.csv", file)
+          _ = output("add s in.csv")
+        }
+        :join(size, count) => _ = output("join s --batch-size {size} --max-batches {count}")
+        :reindex(threshold) => {
+          expected.percent = threshold
+          _ = output("reindex s --threshold {threshold}")
+        }
+      }
+    }
+
+    _ = output("join s")
+    expect output("pairs s") == expected.pairs_report()
+    expect output("groups s") == expected.groups_report()
+    expect output("words s") == expected.words_report()
+  })
+}
+
+test "a join of many batches survives kills, power cuts and a failing disk" with scenarios {
+  with_store(() => {
+    _ = output("add s tuesday.csv")
+    simulate(() => {
+      for _ in 0..2 { _ = run_command("join s --batch-size 2") }
+    })
+
+    expect output("join s") == "5 joined, 0 waiting, 2 pairs\n"
+    expect output("pairs s") == week_of_pairs
+  })
+}
+
+test "every command refuses a store with any file damaged" with scenarios {
+  file = each("s/manifest", "s/responses.log", "s/words-1.log", "s/pairs-1.log")
+  with_store(() => {
+    _ = output("join s")
+    var contents = read_file_bytes(file) else panic("join wrote it")
+    contents[contents.size - 1] ^= 1
+    write_file(file, contents)
+
+    message = "\"{file}\" is damaged or missing, so restore the store from a backup"
+    for command in ["join", "pairs", "groups", "words", "responses", "status"] {
+      expect_refusal("{command} s", message)
+    }
+
+    expect_refusal("add s tuesday.csv", message)
   })
 }
