@@ -1,0 +1,100 @@
+#!/usr/bin/env python3
+"""Runs the built program on a whole consultation, killing its join as it goes."""
+import csv
+import io
+import itertools
+import os
+import random
+import subprocess
+import time
+
+PROGRAM = os.environ["PROGRAM"]
+CAMPAIGNS = [1000, 300, 40]  # how many copies of each letter there are
+TOTAL = 6000
+THRESHOLD = 80
+
+rng = random.Random(1)
+VOCABULARY = [f"w{n}" for n in range(8000)]
+WEIGHTS = list(itertools.accumulate(1 / (n + 1) for n in range(len(VOCABULARY))))
+
+
+def write_words(count):
+    return rng.choices(VOCABULARY, cum_weights=WEIGHTS, k=count)
+
+
+def edited(letter):
+    """Makes enough edits that many pairs fall just either side of the threshold."""
+    kept = rng.sample(letter, len(letter) - rng.randrange(25))
+    return kept + write_words(rng.randrange(25))
+
+
+def make_responses():
+    responses = []
+    for copies in CAMPAIGNS:
+        letter = write_words(250)
+        responses += [edited(letter) for _ in range(copies)]
+    responses += [write_words(rng.randrange(300)) for _ in range(TOTAL - len(responses))]
+    rng.shuffle(responses)
+    return responses
+
+
+def exhaustive_pairs(responses):
+    sets = [sum(1 << int(word[1:]) for word in set(words)) for words in responses]
+    sizes = [words.bit_count() for words in sets]
+    for later, own in enumerate(sets):
+        for earlier in range(later):
+            shared = (own & sets[earlier]).bit_count()
+            combined = sizes[later] + sizes[earlier] - shared
+            if shared and 100 * shared >= THRESHOLD * combined:
+                yield [str(n) for n in (earlier, later, shared, combined, 100 * shared // combined)]
+
+
+def run(*arguments, stdin=None):
+    return subprocess.run(
+        [PROGRAM, *arguments], input=stdin, stdout=subprocess.PIPE, text=True, check=True
+    ).stdout
+
+
+def report(command):
+    return list(csv.reader(io.StringIO(run(command, "store"))))[1:]
+
+
+def add(responses, numbers):
+    rows = "".join(f"{n},{' '.join(responses[n])}\n" for n in numbers)
+    run("add", "store", "-", stdin="id,text\n" + rows)
+
+
+def joined():
+    return int(dict(line.split(": ") for line in run("status", "store").splitlines())["joined"])
+
+
+def kill_a_join():
+    """Reads the store while a join writes it, and kills that once it has committed something."""
+    before = joined()
+    join = subprocess.Popen([PROGRAM, "join", "store", "--batch-size", "7"])
+    try:
+        while join.poll() is None and joined() == before:
+            time.sleep(0.005)
+    finally:
+        join.kill()
+    assert join.wait() in (0, -9)
+
+
+responses = make_responses()
+run("init", "store", "--threshold", str(THRESHOLD))
+for numbers in (range(2000), range(1000, TOTAL)):  # The second file repeats some of the first.
+    add(responses, numbers)
+    for _ in range(3):
+        kill_a_join()
+run("join", "store")
+
+pairs = report("pairs")
+assert len(pairs) > 100_000
+assert pairs == list(exhaustive_pairs(responses))
+
+groups = report("groups")
+group_of = {response: group for group, _, response in groups}
+assert sorted(int(response) for _, _, response in groups) == list(range(TOTAL))
+assert all(group_of[earlier] == group_of[later] for earlier, later, *_ in pairs)
+assert [row[:2] for row in report("words")] == [[group, response] for group, _, response in groups]
+assert report("responses") == [[str(n), " ".join(words)] for n, words in enumerate(responses)]
