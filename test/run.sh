@@ -1,6 +1,28 @@
 #!/bin/sh
-# Runs the built program, $PROGRAM, on real files. It starts in an empty folder.
+# Checks the built program's exit codes, and that it can reach real files and pipes.
 set -eu
 
-"$PROGRAM" init store --threshold 70
-"$PROGRAM" status store | grep -qx 'threshold: 70%'
+expect_exit() {
+  expected=$1
+  shift
+  code=0
+  "$PROGRAM" "$@" > out 2> err || code=$?
+  [ "$code" = "$expected" ] || { echo "$*: exit code $code, not $expected: $(cat err)"; exit 1; }
+}
+
+expect_exit 0 init --threshold 70 new/store
+printf 'id,text\na,No new road\n' > first.csv
+expect_exit 0 add new/store first.csv
+printf 'id,text\nb,"No new road, ever"\n' | expect_exit 0 add new/store -
+
+expect_exit 1 pairs new/store
+expect_exit 0 join new/store
+expect_exit 0 pairs new/store
+printf 'earlier,later,shared,combined,percent\na,b,3,4,75\n' | diff - out
+
+expect_exit 0 reindex new/store --threshold 76
+expect_exit 0 join new/store
+grep -qx '2 joined, 0 waiting, 0 pairs' out
+
+expect_exit 1 add new/store missing.csv
+expect_exit 2 join new/store --batch-size 0
