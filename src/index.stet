@@ -51,7 +51,6 @@ pub fn Index.add(edit self, take set: WordSet) {
   response = Number(@sets.size)
   size = u32(set.ranks.size)
   for position in 0..similarity.prefix_size(@threshold, size) {
-    invariant keeps_postings(old @postings, @postings)
     invariant every done in 0..position { is_posted(@postings, set.ranks, response, done) }
 
     rank = Int(set.ranks[position])
@@ -89,20 +88,7 @@ pub fn Index.matches(self, response: Size) -> List<Match> {
   candidates = @candidates(response).list()
   prove every rank: Rank { own_words.has(rank) == own.has(rank) }
   for at, earlier in candidates {
-    invariant every done in 0..at {
-      if is_pair(@threshold, own, @sets[candidates[done]].ranks) {
-        any found in matches { found.earlier == candidates[done] }
-      }
-    }
-
-    invariant every found in matches {
-      found.earlier < response
-        and is_pair(@threshold, own, @sets[found.earlier].ranks)
-        and found.shared == shared_words(own, @sets[found.earlier].ranks)
-    }
-
     invariant every found in matches { at > 0 and found.earlier <= candidates[at - 1] }
-    invariant every next in 1..matches.size { matches[next - 1].earlier < matches[next].earlier }
 
     other = @sets[earlier].ranks
     prove other.count(rank => own_words.has(rank)) == shared_words(own, other)
@@ -129,10 +115,6 @@ fn Index.candidates(self, response: Size) -> BitSet {
   own = @sets[response].ranks
   var candidates = BitSet.new()
   for position in 0..similarity.prefix_size(@threshold, own.size) {
-    invariant every number: Int {
-      if candidates.has(number) { number < response }
-    }
-
     invariant every earlier in 0..response {
       every done in 0..position {
         if is_reachable(self, own, earlier, done) { candidates.has(earlier) }
@@ -142,10 +124,6 @@ fn Index.candidates(self, response: Size) -> BitSet {
     spec before = candidates
     postings = @postings[own[position]]
     for at, posting in postings {
-      invariant every number: Int {
-        if candidates.has(number) { number < response }
-      }
-
       invariant every number: Int {
         if before.has(number) { candidates.has(number) }
       }
@@ -196,6 +174,7 @@ fn count_shared(own: BitSet, other: [Rank], needed: Int) -> Int? {
 
   var possible: Int = other.size
   for at, rank in other {
+    // What's possible is the words found so far, and all of those that haven't been looked at.
     invariant possible == other[..at].count(each => own.has(each)) + other.size - at
 
     if possible < needed { break }

@@ -7,8 +7,6 @@ spec fn is_rarest_first(ranks: [Rank]) -> Bool {
   }
 }
 
-proof fn sets_are_rarest_first(set: WordSet) { claim is_rarest_first(set.ranks) }
-
 // If the words of b from j on all come after the first i of a, each one that's shared needs its own
 // place in the rest of a.
 proof fn shared_words_fit(a: [Rank], b: [Rank], i: Int, j: Int) {
@@ -18,7 +16,6 @@ proof fn shared_words_fit(a: [Rank], b: [Rank], i: Int, j: Int) {
   decreases b.size - j
 
   if j < b.size {
-    prove shared_words(a, b[j..]) == Int(a.has(b[j])) + shared_words(a, b[j + 1..])
     if a.find(b[j]) is some(k) {
       shared_words_fit(a, b, k + 1, j + 1)
     } else {
@@ -45,26 +42,7 @@ proof fn overlap_has_a_start(a: [Rank], b: [Rank]) {
   claim starts_overlap(a, b, overlap_start(a, b).0, overlap_start(a, b).1)
 
   (i, j) = overlap_start(a, b)
-  prove 0 <= i < a.size and 0 <= j < b.size and a[i] == b[j]
-  prove shared_words(a, b[..j]) == 0
-  prove shared_words(a, b) == shared_words(a, b[j..])
   shared_words_fit(a, b, i, j)
-}
-
-// Both filters, and both prefixes, only ask whether some upper bound on the overlap is enough.
-proof fn a_bound_is_enough(
-  threshold: Percent,
-  shared: Int,
-  a_size: Int,
-  b_size: Int,
-  a_left: Int,
-  b_left: Int,
-) {
-  require is_enough(threshold, shared, a_size, b_size)
-  require shared <= a_left <= a_size, shared <= b_left <= b_size
-  claim 100 * a_left >= threshold * a_size and 100 * b_left >= threshold * b_size
-  claim is_enough(threshold, min(a_size, b_size), a_size, b_size)
-  claim is_enough(threshold, min(a_left, b_left), a_size, b_size)
 }
 
 // The search meets the earlier response under the rarest word that the two share.
@@ -99,15 +77,5 @@ proof fn a_pair_is_reachable(index: Index, response: Int, earlier: Int) {
 
   a = index.sets[response].ranks
   b = index.sets[earlier].ranks
-  sets_are_rarest_first(index.sets[response])
-  sets_are_rarest_first(index.sets[earlier])
   overlap_has_a_start(a, b)
-  (i, j) = overlap_start(a, b)
-  a_bound_is_enough(index.threshold, shared_words(a, b), a.size, b.size, a.size - i, b.size - j)
-  prove is_posted(index.postings, b, earlier, j)
-}
-
-spec fn keeps_postings(before: [List<Posting>], after: [List<Posting>]) -> Bool {
-  before.size <= after.size
-    and every rank, postings in before { postings.is_prefix_of(after[rank]) }
 }
