@@ -61,6 +61,7 @@ fn read_record(file: io.File, at: Size, end: Size) -> List<u8>? {
 pub fn append<T: Bytes<Anywhere>>(path: Path, extent: Extent, value: T) -> Extent {
   // The record is on disk before anything can commit it.
   claim if succeeds { io.File.sync returned _ }
+  claim before io.File.write_at(_, _, _) { io.File.sync never called }
 
   record = bytes.encode(value)
   header = u64(record.size).le_bytes()
