@@ -1,7 +1,28 @@
 // Works out the reports slowly, from their descriptions alone. It calls none of the program's code.
 
 // Response number n has the id rn.
-pub data Model { percent: Int, responses: List<Set<Text>> = [] }
+pub data Model {
+  percent: Int,
+  responses: List<Set<Text>> = [],
+  joined: Int = 0,
+  order: List<Text> = [],  // commonest first
+}
+
+// Ranks the new words of all that's waiting, and joins at most `limit` responses.
+pub fn Model.join(edit self, limit: Int) {
+  var unranked = Set<Text>()
+  for response in @responses { unranked.add_all(response.difference(Set.of(@order))) }
+  ranked = unranked.keys().sorted_by(word => (-@responses.count(each => each.has(word)), word[..]))
+  @order.append(ranked)
+  @joined = min(@joined + limit, @responses.size)
+}
+
+pub fn Model.reindex(edit self, percent: Int) { self = Model { percent, responses: @responses } }
+
+// Returns the words of each response that's joined.
+pub fn Model.rarest_first(self) -> List<Text> {
+  @responses[..@joined].map(words => @order.reversed().filter(word => words.has(word)).join(" "))
+}
 
 fn Model.is_pair(self, a: Int, b: Int) -> Bool {
   shared = @responses[a].intersection(@responses[b]).size
