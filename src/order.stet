@@ -9,16 +9,29 @@ pub type WordOrder { pub readonly words: List<Text> = [], ranks: Map<Text, Rank>
   // No two words have the same rank.
   claim every word, rank in @ranks { rank < @words.size and @words[rank] == word }
 
+  // No word has two ranks.
+  claim every rank, word in @words { @ranks.get(word) is some(found) and found == rank }
+
   // A word that has a rank keeps it.
   claim every method {
     every word, rank in old @ranks { @ranks.get(word) == rank }
   }
+
+// Under this order, the set stands for each word of the text once, and for no other word.
+pub spec fn spells(order: [Text], set: WordSet, text: Str) -> Bool {
+  words.of(text) returns _
+    and (every rank in set.ranks { rank < order.size and words.of(text).has(order[rank]) })
+    and every word in words.of(text) {
+      any rank in set.ranks { order[rank] == word }
+    }
+}
 
 pub fn WordOrder.new() -> WordOrder { WordOrder {} }
 
 // Ranks a word as the rarest of all, unless it has a rank already.
 pub fn WordOrder.add(edit self, word: Text) {
   claim @ranks.has(word)
+  claim @words == if (old @words).has(word) { old @words } else { old @words + [word] }
 
   if @ranks.has(word) { return }
   @ranks[word] = Rank(@words.size)
@@ -40,7 +53,19 @@ pub fn WordOrder.unranked_words(self, texts: [Str]) -> List<Text> {
 
 // Returns none if the text has a word with no rank.
 pub fn WordOrder.word_set(self, text: Str) -> WordSet? {
+  claim if result is some(set) { spells(@words, set, text) }
+  claim (result is none) == any word in words.of(text) { not @words.has(word) }
+
   var ranks = List<Rank>()
-  for word in words.of(text) { ranks.push(try @ranks.get(word)) }
+  found = words.of(text)
+  for word in found {
+    invariant every rank in ranks { rank < @words.size and found.has(@words[rank]) }
+    invariant every each in found {
+      _rest.has(each) or (@ranks.get(each) is some(rank) and ranks.has(rank))
+    }
+
+    ranks.push(try @ranks.get(word))
+  }
+
   WordSet.of(ranks)
 }

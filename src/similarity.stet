@@ -14,6 +14,8 @@ pub type WordSet { pub readonly ranks: List<Rank> }
 pub WordSet is Bytes
 
 pub fn WordSet.of(take ranks: List<Rank>) -> WordSet {
+  claim every rank: Rank { result.ranks.has(rank) == (old ranks).has(rank) }
+
   ranks.sort_by_int(rank => -Int(rank))
   ranks.dedup()
   WordSet { ranks }

@@ -33,6 +33,8 @@ fn normalized(text: Str) -> Text {
 
 // Returns the different words of a text, in the order in which they first appear.
 pub fn of(text: Str) -> Set<Text> {
+  claim not result.has("")
+
   var found = Set<Text>(), word = "", follows_apostrophe = false
   for c in normalized(text).chars {
     kind = role(c)
