@@ -38,12 +38,38 @@ pub fn WordOrder.add(edit self, word: Text) {
   @words.push(word)
 }
 
+pub spec fn user_count(texts: [Str], word: Text) -> Int {
+  texts.count(text => words.has(text, word))
+}
+
 // Returns the words of these texts that have no rank yet, starting with those that the most texts
 // use. Ties are alphabetical, so the order of the texts makes no difference.
 pub fn WordOrder.unranked_words(self, texts: [Str]) -> List<Text> {
+  claim every word: Text {
+    result.has(word) == (user_count(texts, word) > 0 and not @words.has(word))
+  }
+
+  claim result.all_distinct(word => word)
+  claim every at in 1..result.size {
+    user_count(texts, result[at - 1]) >= user_count(texts, result[at])
+  }
+
   var users = Map<Text, Int>()
-  for text in texts {
-    for word in words.of(text) {
+  for at, text in texts {
+    invariant every each, count in users { count > 0 and not @ranks.has(each) }
+    invariant every each: Text {
+      @ranks.has(each) or (users.get(each) else 0) == user_count(texts[..at], each)
+    }
+
+    found = words.of(text)
+    for word in found {
+      invariant every each, count in users { count > 0 and not @ranks.has(each) }
+      invariant every each: Text {
+        @ranks.has(each)
+          or (users.get(each) else 0)
+            == user_count(texts[..at], each) + Int(found.has(each) and not _rest.has(each))
+      }
+
       if not @ranks.has(word) { users.increment(word) }
     }
   }

@@ -58,6 +58,9 @@ pub fn of(text: Str) -> Set<Text> {
   found
 }
 
+// Whether `of` finds this word in the text.
+pub spec fn has(text: Str, word: Text) -> Bool { of(text) returns _ and of(text).has(word) }
+
 fn end_word(edit word: Text, edit found: Set<Text>) {
   if not word.is_empty() and not found.has(word) { found.add(word) }
   word.clear()
