@@ -69,32 +69,50 @@ fn not_a_store(folder: Path) -> error.Error {
   error.other("{folder} isn't a store, since it has no manifest (`akin init` makes a store)")
 }
 
+// A checksum shows that a log holds what was written to it, but not that the totals are right.
+fn check_total(what: Str, found: Int, expected: Size) {
+  if found != expected {
+    fail error.other("the store is damaged: {what} should be {expected}, but its log has {found}")
+  }
+}
+
 // Returns the responses in the order in which they were received.
 pub fn Snapshot.responses(self) -> List<Response> {
+  claim if succeeds { result.size == @manifest.received }
+
   var responses = List<Response>()
   @responses_log.each((take added: List<Response>) => responses.append(added))
+  check_total("received", responses.size, @manifest.received)
   responses
 }
 
 pub fn Snapshot.indexed(self) -> Indexed {
+  claim if succeeds { result.sets.size == @manifest.index.joined }
+
   var whole = Indexed { words: [], sets: [] }
   @words_log.each((take batch: Indexed) => {
     whole.words.append(take batch.words)
     whole.sets.append(take batch.sets)
   })
 
+  check_total("joined", whole.sets.size, @manifest.index.joined)
+  check_total("words", whole.words.size, @manifest.index.word_count)
   whole
 }
 
 // Passes on each pair, as its later response and that one's match. There may be many millions.
 pub fn Snapshot.each_pair<E>(self, visit: fn(Size, Match) fails E) {
-  var later: Size = 0
+  var later: Size = 0, pair_count = 0
   @pairs_log.each((take batch: List<List<Match>>) => {
     for matches in batch {
       for found in matches { visit(later, found) }
       later += 1
+      pair_count += matches.size
     }
   })
+
+  check_total("joined", later, @manifest.index.joined)
+  check_total("pairs", pair_count, @manifest.index.pair_count)
 }
 
 // The right to change a store, which lasts until it's dropped.

@@ -1,0 +1,47 @@
+import system { FakeDisk }
+import ./joining
+
+with Fs, Disk, FileInfo, FileControl = FakeDisk.new()
+
+// Makes a store with three responses, four words and one pair.
+fn joined_store() -> Manifest {
+  create("s", 80)
+  receive([("ann", "no road"), ("bob", "yes please"), ("cat", "No road!")])
+  var writer = open_to_write("s")
+  joining.run(edit writer, 2, none)
+  writer.manifest
+}
+
+fn receive(rows: [(Str, Str)]) {
+  var writer = open_to_write("s")
+  writer.add_responses(rows.map(((id, text)) => Response { id, text }))
+}
+
+fn refusal<E: Shown>(read: fn(Snapshot) fails E) -> Text {
+  snapshot = open("s")
+  read(snapshot) catch e { return "{e}".trim_prefix("the store is damaged: ") }
+  "accepted"
+}
+
+test "a log that's at odds with the number of responses is refused" {
+  var state = joined_store()
+  total: Size = each(2, 4)
+  state = Manifest { ..state, received: total, index: IndexState { ..state.index, joined: total } }
+  manifest.save("s", state)
+
+  problem = "should be {total}, but its log has 3"
+  expect refusal(snapshot => _ = snapshot.responses()) == "received {problem}"
+  expect refusal(snapshot => _ = snapshot.indexed()) == "joined {problem}"
+  expect refusal(snapshot => snapshot.each_pair((_, _) => {})) == "joined {problem}"
+}
+
+test "so is one that's at odds with the number of words or pairs" {
+  var state = joined_store()
+  state.index.word_count += 1
+  state.index.pair_count -= 1
+  manifest.save("s", state)
+
+  expect refusal(snapshot => _ = snapshot.indexed()) == "words should be 5, but its log has 4"
+  expect refusal(snapshot => snapshot.each_pair((_, _) => {}))
+    == "pairs should be 0, but its log has 1"
+}
