@@ -63,6 +63,12 @@ pub fn append<T: Bytes<Anywhere>>(path: Path, extent: Extent, value: T) -> Exten
   claim if succeeds { io.File.sync returned _ }
   claim before io.File.write_at(_, _, _) { io.File.sync never called }
 
+  // What was committed is never cut off or written over.
+  claim before io.File.resize(_, size) { size >= extent.size }
+  claim before io.File.write_at(_, at, _) { at >= extent.size }
+  claim never uses files except [io.open_to_write, io.File.resize, io.File.write_at, io.File.sync]
+  claim if succeeds { result.size > extent.size }
+
   record = bytes.encode(value)
   header = u64(record.size).le_bytes()
   var file = io.open_to_write(path)

@@ -3,10 +3,36 @@ import error
 import io
 import ./intake
 import ./joining
+import ./log
 import ./manifest { Manifest }
 import ./reports
 import ./similarity { Percent }
-import ./store
+import ./store { Writer }
+
+// A store changes only by way of the functions whose claims say how, so new code can't go round
+// them.
+claim never uses files except [
+  files.read,
+  io.lock,
+  io.make_folders,
+  io.sync,
+  log.append,
+  manifest.save,
+  store.remove_previous_index,
+]
+
+claim never uses log.append except [Writer.add_responses, Writer.commit_batch]
+
+claim never uses manifest.save except [
+  store.create,
+  Writer.add_responses,
+  Writer.commit_batch,
+  Writer.replace_index,
+]
+
+claim never uses Writer.add_responses except [add]
+claim never uses Writer.commit_batch except [joining.run]
+claim never uses Writer.replace_index except [reindex]
 
 // Finds the responses to a consultation that are nearly identical.
 type Command =

@@ -123,9 +123,11 @@ pub type Writer {
   pub readonly manifest: Manifest,
 }
   // Joining and starting a new index leave the responses, and their total, as they were.
-  claim every method except [add_responses, commit] {
-    @manifest.received == old @manifest.received and @manifest.responses == old @manifest.responses
-  }
+  claim every method except [add_responses, commit] { has_same_responses(@manifest, old @manifest) }
+
+spec fn has_same_responses(a: Manifest, b: Manifest) -> Bool {
+  a.received == b.received and a.responses == b.responses
+}
 
 // Waits for any other writer to finish.
 pub fn open_to_write(folder: Path) -> Writer {
@@ -141,6 +143,29 @@ pub fn open_to_write(folder: Path) -> Writer {
 
 // Stores all of these responses or none.
 pub fn Writer.add_responses(edit self, added: List<Response>) {
+  // Nothing is committed but one record of just these responses, after those that were there. The
+  // total grows by their number, and the index stays as it was.
+  spec was = old @manifest
+  claim before manifest.save(folder, next) {
+    folder == old @folder
+      and next.received == was.received + added.size
+      and next.index == was.index
+      and any log.append<List<Response>>(path, from, record) returned extent {
+        path == responses_path(folder)
+          and from == was.responses
+          and record == added
+          and next.responses == extent
+      }
+  }
+
+  claim before log.append(path, from, _) {
+    path == responses_path(old @folder) and from == was.responses
+  }
+
+  // It succeeds only once they're committed.
+  claim if succeeds { added.is_empty() or manifest.save(_, @manifest) returned _ }
+  claim @manifest.received == was.received + if succeeds { added.size } else { 0 }
+
   if added.is_empty() { return }
   responses = log.append(responses_path(@folder), @manifest.responses, added)
   @commit(Manifest { ..@manifest, responses, received: @manifest.received + added.size })
@@ -149,6 +174,31 @@ pub fn Writer.add_responses(edit self, added: List<Response>) {
 // Stores the next responses' word sets along with their pairs, or else neither.
 pub fn Writer.commit_batch(edit self, batch: Indexed, matches: List<List<Match>>) {
   require matches.size == batch.sets.size
+
+  // Nothing is committed but this batch, after what each log had, under the same threshold.
+  spec earlier = old @manifest
+  claim before manifest.save(folder, saved) {
+    folder == old @folder
+      and has_same_responses(saved, earlier)
+      and saved.index.generation == earlier.index.generation
+      and saved.index.threshold == earlier.index.threshold
+      and saved.index.joined == earlier.index.joined + batch.sets.size
+      and (any log.append<Indexed>(path, from, record) returned extent {
+        path == words_path(folder, earlier.index.generation)
+          and (from, record, extent) == (earlier.index.words, batch, saved.index.words)
+      })
+      and any log.append<List<List<Match>>>(path, from, record) returned extent {
+        path == pairs_path(folder, earlier.index.generation)
+          and (from, record, extent) == (earlier.index.pairs, matches, saved.index.pairs)
+      }
+  }
+
+  claim before log.append(path, from, _) {
+    (path == words_path(old @folder, earlier.index.generation) and from == earlier.index.words)
+      or (path == pairs_path(old @folder, earlier.index.generation) and from == earlier.index.pairs)
+  }
+
+  claim if succeeds { manifest.save(_, @manifest) returned _ }
 
   was = @manifest.index
   next = IndexState {
@@ -165,6 +215,16 @@ pub fn Writer.commit_batch(edit self, batch: Indexed, matches: List<List<Match>>
 
 // Ends the index's life, and starts an empty one. It's the only way to a new order or threshold.
 pub fn Writer.replace_index(edit self, threshold: Percent) {
+  claim before manifest.save(_, saved) { has_same_responses(saved, old @manifest) }
+
+  // Only the old index's files are removed, and only once nothing counts on them.
+  spec generation = old @manifest.index.generation
+  claim before io.remove(path, _) {
+    manifest.save returned _
+      and (path == words_path(old @folder, generation)
+        or path == pairs_path(old @folder, generation))
+  }
+
   next = IndexState { generation: @manifest.index.generation + 1, threshold }
   @commit(Manifest { ..@manifest, index: next })
   remove_previous_index(@folder, next)
