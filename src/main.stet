@@ -7,7 +7,7 @@ import ./log
 import ./manifest { Manifest }
 import ./reports
 import ./similarity { Percent }
-import ./store { Writer }
+import ./store { Snapshot, Writer }
 
 // A store changes only by way of the functions whose claims say how, so new code can't go round
 // them.
@@ -78,6 +78,25 @@ AddOptions is cli.Cli {
 }
 
 fn add(folder: Path, file: Path?, options: AddOptions) {
+  // Once it succeeds, each of the file's responses either was in the store or has been added.
+  claim if succeeds {
+    last intake.parse returned offered
+      and last Snapshot.responses returned stored
+      and any Writer.add_responses(_, added) returned _ {
+        every response in offered { (stored + added).has(response) }
+      }
+  }
+
+  // It adds nothing else, and no id that the store has already.
+  claim before Writer.add_responses(writer, added) {
+    Writer.add_responses never called
+      and last intake.parse returned offered
+      and last Snapshot.responses(snapshot) returned stored
+      and snapshot.manifest == writer.manifest
+      and (every response in added { offered.has(response) })
+      and if intake.has_distinct_ids(stored) { intake.has_distinct_ids(stored + added) }
+  }
+
   contents = io.reader_or_stdin(file).read_all().into_text()
     else fail error.other("the file isn't UTF-8, so save it as CSV UTF-8")
   offered = intake.parse(contents, options.id_column, options.text_column)
