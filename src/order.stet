@@ -19,9 +19,8 @@ pub type WordOrder { pub readonly words: List<Text> = [], ranks: Map<Text, Rank>
 
 // Under this order, the set stands for each word of the text once, and for no other word.
 pub spec fn spells(order: [Text], set: WordSet, text: Str) -> Bool {
-  words.of(text) returns _
-    and (every rank in set.ranks { rank < order.size and words.of(text).has(order[rank]) })
-    and every word in words.of(text) {
+  (every rank in set.ranks { rank < order.size and words.has(text, order[rank]) })
+    and every word in words.list(text) {
       any rank in set.ranks { order[rank] == word }
     }
 }

@@ -58,8 +58,16 @@ pub fn of(text: Str) -> Set<Text> {
   found
 }
 
-// Whether `of` finds this word in the text.
-pub spec fn has(text: Str, word: Text) -> Bool { of(text) returns _ and of(text).has(word) }
+// The words that `of` finds, for claims to use.
+pub spec fn list(text: Str) -> [Text] {
+  opaque
+
+  claim result.all_distinct(word => word)
+
+  if of(text) returns _ { of(text).keys() } else { [] }
+}
+
+pub spec fn has(text: Str, word: Text) -> Bool { list(text).has(word) }
 
 fn end_word(edit word: Text, edit found: Set<Text>) {
   if not word.is_empty() and not found.has(word) { found.add(word) }

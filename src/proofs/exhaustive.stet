@@ -1,0 +1,41 @@
+// Why comparing two word sets is the same as comparing their texts.
+part of exhaustive
+
+spec fn spelled(order: [Text], set: WordSet) -> [Text] {
+  set.ranks.map(rank => order.get(rank) else "")
+}
+
+proof fn appears_once(list: [Text], word: Text) {
+  require list.all_distinct(each => each)
+  claim list.count_of(word) == Int(list.has(word))
+}
+
+proof fn set_lists_its_words(order: [Text], set: WordSet, text: Str) {
+  require order.all_distinct(word => word), spells(order, set, text)
+  claim is_permutation(spelled(order, set), words.list(text))
+
+  listed = spelled(order, set)
+  prove every j in 0..set.ranks.size {
+    every i in 0..j { set.ranks[i] > set.ranks[j] }
+  }
+
+  prove listed.all_distinct(word => word)
+  prove every word: Text { listed.has(word) == words.list(text).has(word) }
+  prove every word in listed + words.list(text) {
+    listed.count_of(word) == words.list(text).count_of(word)
+  } by {
+    appears_once(listed, word)
+    appears_once(words.list(text), word)
+  }
+}
+
+pub proof fn sets_stand_for_texts(order: [Text], a: WordSet, b: WordSet, a_text: Str, b_text: Str) {
+  require order.all_distinct(word => word), spells(order, a, a_text), spells(order, b, b_text)
+  claim a.ranks.size == words.list(a_text).size and b.ranks.size == words.list(b_text).size
+  claim shared_words(a.ranks, b.ranks) == words_in_both(a_text, b_text)
+
+  set_lists_its_words(order, a, a_text)
+  set_lists_its_words(order, b, b_text)
+  prove every rank in b.ranks { a.ranks.has(rank) == words.has(a_text, order[rank]) }
+  prove shared_words(a.ranks, b.ranks) == spelled(order, b).count(word => words.has(a_text, word))
+}
