@@ -61,6 +61,12 @@ pub fn Index.add(edit self, take set: WordSet) {
   @sets.push(set)
 }
 
+pub fn Index.add_all(edit self, sets: [WordSet]) {
+  claim @sets == old @sets + sets and @threshold == old @threshold
+
+  for set in sets { @add(set) }
+}
+
 // Returns the pairs that a response makes with the ones before it.
 pub fn Index.matches(self, response: Size) -> List<Match> {
   require response < @sets.size

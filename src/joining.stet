@@ -1,13 +1,52 @@
 // Brings the index up to date with the responses, a batch at a time.
 import parallel
-import ./index { Index }
-import ./order { WordOrder }
-import ./store { Indexed, Writer }
+import ./exhaustive { are_its_pairs, is_index_of }
+import ./index { Index, Match }
+import ./intake { Response }
+import ./order { WordOrder, spells }
+import ./similarity { WordSet }
+import ./store { Indexed, Snapshot, Writer }
 
 pub type Count = Int where it >= 1
 
 // Starts where the last run stopped, and commits each batch before it begins the next.
 pub fn run(edit writer: Writer, batch_size: Count, max_batches: Count?) {
+  // It reads the store as it was when the writer opened it.
+  require writer.manifest == writer.at_start.manifest
+  proved require writer.added_words.size == 0 and writer.added_sets.size == 0
+
+  // If the index was right when it was read, each commit leaves it right, and has the pairs of the
+  // very next responses.
+  claim before Writer.commit_batch(so_far, batch, matches) {
+    last Snapshot.responses returned received
+      and last Snapshot.indexed returned was
+      and if is_index_of(received, was.words, was.sets) {
+        is_index_of(
+          received,
+          was.words + so_far.added_words + batch.words,
+          was.sets + so_far.added_sets + batch.sets,
+        )
+          and every offset, found in matches {
+            are_its_pairs(
+              so_far.manifest.index.threshold,
+              received,
+              so_far.manifest.index.joined + offset,
+              found,
+            )
+          }
+      }
+  }
+
+  // It stops only when none are waiting, or at its limit.
+  claim if succeeds {
+    writer.manifest.waiting()
+      == if max_batches is some(limit) {
+        max((old writer).manifest.waiting() - limit * batch_size, 0)
+      } else {
+        0
+      }
+  }
+
   start = writer.manifest.index
   if writer.manifest.waiting() == 0 { return }
 
@@ -15,24 +54,72 @@ pub fn run(edit writer: Writer, batch_size: Count, max_batches: Count?) {
   waiting = responses[start.joined..].map(response => response.text[..])
   stored = writer.at_start.indexed()
   var index = Index.new(start.threshold)
-  for set in stored.sets { index.add(set) }
+  index.add_all(stored.sets)
 
   // The first batch commits the new words of all that's waiting. So a run that resumes finds none,
   // and the order doesn't depend on where the batches end.
   var order = WordOrder.new()
-  for word in stored.words { order.add(word) }
+  order.add_all(stored.words)
   var new_words = order.unranked_words(waiting)
-  for word in new_words { order.add(word) }
+  order.add_all(new_words)
+
+  spec was_right = is_index_of(responses, stored.words, stored.sets)
+  proof exhaustive.an_index_stays_right(responses, stored.words, stored.sets, [], new_words)
 
   var batches = 0
-  for texts in waiting.chunks(batch_size) {
-    sets = parallel.map(texts, text => order.word_set(text) else panic("every word was ranked"))
-    first = index.sets.size
-    for set in sets { index.add(set) }
-    matches = parallel.filled_by(sets.size, offset => index.matches(first + offset))
-    writer.commit_batch(Indexed { words: replace(edit new_words, []), sets }, matches)
+  while index.sets.size < responses.size and batches != max_batches {
+    invariant if max_batches is some(limit) { batches <= limit }
+    invariant index.sets.size == start.joined + min(batches * batch_size, waiting.size)
+    invariant writer.manifest.index.joined == index.sets.size
+    invariant writer.manifest.received == responses.size
+    invariant writer.manifest.index.threshold == index.threshold
+    invariant index.sets == stored.sets + writer.added_sets
+    invariant if was_right { order.words == stored.words + writer.added_words + new_words }
+    invariant if was_right { is_index_of(responses, order.words, index.sets) }
 
+    first = index.sets.size
+    sets = index_next(edit index, order, responses, batch_size)
+    matches = matches_from(index, first, proof_only(responses), proof_only(order.words))
+    writer.commit_batch(Indexed { words: replace(edit new_words, []), sets }, matches)
     batches += 1
-    if batches == max_batches { break }
   }
+}
+
+// Adds at most `count` more of the responses to the index, and returns their sets.
+fn index_next(
+  edit index: Index,
+  order: WordOrder,
+  responses: [Response],
+  count: Count,
+) -> List<WordSet> {
+  claim index.sets == old index.sets + result and index.threshold == old index.threshold
+  claim index.sets.size == min(old index.sets.size + count, responses.size)
+  claim if is_index_of(responses, order.words, old index.sets) {
+    is_index_of(responses, order.words, index.sets)
+  }
+
+  batch = responses[index.sets.size..].first_items(count)
+  sets = parallel.map(batch, each => order.word_set(each.text) else panic("every word was ranked"))
+  prove every at, set in sets { spells(order.words, set, batch[at].text) }
+  index.add_all(sets)
+  sets
+}
+
+// Returns the matches of each response from `first` on.
+fn matches_from(
+  index: Index,
+  first: Size,
+  responses: ProofOnly<List<Response>>,
+  order: ProofOnly<List<Text>>,
+) -> List<List<Match>> {
+  require first <= index.sets.size
+  claim result.size == index.sets.size - first
+  claim if is_index_of(responses, order, index.sets) {
+    every offset, found in result {
+      are_its_pairs(index.threshold, responses, first + offset, found)
+    }
+  }
+
+  proof exhaustive.an_index_stands_for_its_texts(responses, order, index.sets)
+  parallel.filled_by(index.sets.size - first, offset => index.matches(first + offset))
 }

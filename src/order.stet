@@ -37,6 +37,18 @@ pub fn WordOrder.add(edit self, word: Text) {
   @words.push(word)
 }
 
+pub fn WordOrder.add_all(edit self, added: [Text]) {
+  claim if (old @words + added).all_distinct(word => word) { @words == old @words + added }
+
+  for at, word in added {
+    invariant if (old @words + added).all_distinct(each => each) {
+      @words == old @words + added[..at]
+    }
+
+    @add(word)
+  }
+}
+
 pub spec fn user_count(texts: [Str], word: Text) -> Int {
   texts.count(text => words.has(text, word))
 }

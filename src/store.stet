@@ -121,6 +121,10 @@ pub type Writer {
   lock: io.Lock,
   pub readonly at_start: Snapshot,
   pub readonly manifest: Manifest,
+
+  // What its batches have committed since `at_start`.
+  pub readonly added_words: ProofOnly<List<Text>> = proof_only([]),
+  pub readonly added_sets: ProofOnly<List<WordSet>> = proof_only([]),
 }
   // Joining and starting a new index leave the responses, and their total, as they were.
   claim every method except [add_responses, commit] { has_same_responses(@manifest, old @manifest) }
@@ -198,7 +202,13 @@ pub fn Writer.commit_batch(edit self, batch: Indexed, matches: List<List<Match>>
       or (path == pairs_path(old @folder, earlier.index.generation) and from == earlier.index.pairs)
   }
 
-  claim if succeeds { manifest.save(_, @manifest) returned _ }
+  claim if succeeds {
+    manifest.save(_, @manifest) returned _
+      and @manifest.index.joined == earlier.index.joined + batch.sets.size
+      and @manifest.index.threshold == earlier.index.threshold
+      and @added_words == old @added_words + batch.words
+      and @added_sets == old @added_sets + batch.sets
+  }
 
   was = @manifest.index
   next = IndexState {
@@ -211,6 +221,8 @@ pub fn Writer.commit_batch(edit self, batch: Indexed, matches: List<List<Match>>
   }
 
   @commit(Manifest { ..@manifest, index: next })
+  @added_words = proof_only(@added_words + batch.words)
+  @added_sets = proof_only(@added_sets + batch.sets)
 }
 
 // Ends the index's life, and starts an empty one. It's the only way to a new order or threshold.

@@ -39,3 +39,32 @@ pub proof fn sets_stand_for_texts(order: [Text], a: WordSet, b: WordSet, a_text:
   prove every rank in b.ranks { a.ranks.has(rank) == words.has(a_text, order[rank]) }
   prove shared_words(a.ranks, b.ranks) == spelled(order, b).count(word => words.has(a_text, word))
 }
+
+// A new index is right, and stays right as responses and words are added after those that it has.
+pub proof fn an_index_stays_right(
+  responses: [Response],
+  order: [Text],
+  sets: [WordSet],
+  more_responses: [Response],
+  more_words: [Text],
+) {
+  claim is_index_of(responses, [], [])
+  claim if is_index_of(responses, order, sets) and (order + more_words).all_distinct(word => word) {
+    is_index_of(responses + more_responses, order + more_words, sets)
+  }
+}
+
+pub proof fn an_index_stands_for_its_texts(responses: [Response], order: [Text], sets: [WordSet]) {
+  claim every a in 0..sets.size {
+    every b in 0..sets.size {
+      if is_index_of(responses, order, sets) {
+        sets[a].ranks.size == words.list(responses[a].text).size
+          and sets[b].ranks.size == words.list(responses[b].text).size
+          and shared_words(sets[a].ranks, sets[b].ranks)
+            == words_in_both(responses[a].text, responses[b].text)
+      }
+    }
+  } by {
+    sets_stand_for_texts(order, sets[a], sets[b], responses[a].text, responses[b].text)
+  }
+}
