@@ -34,6 +34,20 @@ pub type Index {
     }
   }
 
+  // No other word has one.
+  claim every rank, postings in @postings {
+    every posting in postings {
+      @sets.get(posting.response) is some(set)
+        and is_in_prefix(@threshold, set.ranks, posting.position, rank)
+    }
+  }
+
+spec fn is_in_prefix(threshold: Int, ranks: [Rank], position: Int, rank: Int) -> Bool {
+  0 <= position < ranks.size
+    and ranks[position] == rank
+    and 100 * (ranks.size - position) >= threshold * ranks.size
+}
+
 spec fn is_posted(postings: [List<Posting>], ranks: [Rank], response: Int, position: Int) -> Bool {
   0 <= position < ranks.size
     and ranks[position] < postings.size
@@ -52,6 +66,12 @@ pub fn Index.add(edit self, take set: WordSet) {
   size = u32(set.ranks.size)
   for position in 0..similarity.prefix_size(@threshold, size) {
     invariant every done in 0..position { is_posted(@postings, set.ranks, response, done) }
+    invariant every each, postings in @postings {
+      every posting in postings {
+        (@sets + [set]).get(posting.response) is some(owner)
+          and is_in_prefix(@threshold, owner.ranks, posting.position, each)
+      }
+    }
 
     rank = Int(set.ranks[position])
     @postings.grow_to(rank + 1, [])

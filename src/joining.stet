@@ -3,7 +3,7 @@ import parallel
 import ./exhaustive { are_its_pairs, is_index_of }
 import ./index { Index, Match }
 import ./intake { Response }
-import ./order { WordOrder, spells }
+import ./order { WordOrder, is_commonest_first, spells }
 import ./similarity { WordSet }
 import ./store { Indexed, Snapshot, Writer }
 
@@ -35,6 +35,16 @@ pub fn run(edit writer: Writer, batch_size: Count, max_batches: Count?) {
             )
           }
       }
+  }
+
+  // The words that it adds to the order end with the rarest, which sets start with and the index
+  // holds. They're counted in all the responses that were waiting.
+  claim before Writer.commit_batch(so_far, batch, _) {
+    last Snapshot.responses returned received
+      and is_commonest_first(
+        received[(old writer).manifest.index.joined..].map(response => response.text[..]),
+        so_far.added_words + batch.words,
+      )
   }
 
   // It stops only when none are waiting, or at its limit.

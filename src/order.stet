@@ -49,8 +49,12 @@ pub fn WordOrder.add_all(edit self, added: [Text]) {
   }
 }
 
-pub spec fn user_count(texts: [Str], word: Text) -> Int {
-  texts.count(text => words.has(text, word))
+spec fn user_count(texts: [Str], word: Text) -> Int { texts.count(text => words.has(text, word)) }
+
+pub spec fn is_commonest_first(texts: [Str], listed: [Text]) -> Bool {
+  every at in 1..listed.size {
+    user_count(texts, listed[at - 1]) >= user_count(texts, listed[at])
+  }
 }
 
 // Returns the words of these texts that have no rank yet, starting with those that the most texts
@@ -61,9 +65,7 @@ pub fn WordOrder.unranked_words(self, texts: [Str]) -> List<Text> {
   }
 
   claim result.all_distinct(word => word)
-  claim every at in 1..result.size {
-    user_count(texts, result[at - 1]) >= user_count(texts, result[at])
-  }
+  claim is_commonest_first(texts, result)
 
   var users = Map<Text, Int>()
   for at, text in texts {
