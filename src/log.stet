@@ -40,14 +40,19 @@ fn Extent.plus(self, added: [u8]) -> Extent {
 
 // Passes on the records in order, holding only one in memory at a time.
 pub fn Reader.each<T: Bytes<Anywhere> + Owned, E>(self, visit: fn(take T) fails E) {
-  if @file is not some(file) { return }
-
   var at: Size = 0
-  while at < @size {
-    record = read_record(file, at, @size) else fail Damaged { file: "{file.name}" }
-    visit(bytes.try_decode<T>(record) else fail Damaged { file: "{file.name}" })
-    at += header_size + record.size
-  }
+  while @next<T>(edit at) is some(record) { visit(record) }
+}
+
+// Returns the record that starts at `at` and moves past it, or returns none at the end.
+pub fn Reader.next<T: Bytes<Anywhere> + Owned>(self, edit at: Size) -> T? {
+  if @file is not some(file) { return none }
+  if at >= @size { return none }
+
+  record = read_record(file, at, @size) else fail Damaged { file: "{file.name}" }
+  value = bytes.try_decode<T>(record) else fail Damaged { file: "{file.name}" }
+  at += header_size + record.size
+  value
 }
 
 fn read_record(file: io.File, at: Size, end: Size) -> List<u8>? {

@@ -100,19 +100,45 @@ pub fn Snapshot.indexed(self) -> Indexed {
   whole
 }
 
-// Passes on each pair, as its later response and that one's match. There may be many millions.
-pub fn Snapshot.each_pair<E>(self, visit: fn(Size, Match) fails E) {
-  var later: Size = 0, pair_count = 0
-  @pairs_log.each((take batch: List<List<Match>>) => {
-    for matches in batch {
-      for found in matches { visit(later, found) }
-      later += 1
-      pair_count += matches.size
-    }
-  })
+// What one batch found: the matches of each response from `first` on.
+pub data PairBatch { first: Size, matches: List<List<Match>> }
 
-  check_total("joined", later, @manifest.index.joined)
-  check_total("pairs", pair_count, @manifest.index.pair_count)
+// How far the pairs have been read. There may be many millions, so they come a batch at a time.
+pub type PairCursor { at: Size = 0, responses: Size = 0, pairs: Size = 0 }
+
+pub fn PairCursor.new() -> PairCursor { PairCursor {} }
+
+pub fn Snapshot.next_pairs(self, edit cursor: PairCursor) -> PairBatch? {
+  // Each batch starts where the last ended, and they run out only at the manifest's totals.
+  claim if succeeds {
+    if result is some(batch) {
+      batch.first == old cursor.responses and cursor.responses == batch.first + batch.matches.size
+    } else {
+      old cursor.responses == @manifest.index.joined
+        and old cursor.pairs == @manifest.index.pair_count
+    }
+  }
+
+  matches = @pairs_log.next<List<List<Match>>>(edit cursor.at) else {
+    check_total("joined", cursor.responses, @manifest.index.joined)
+    check_total("pairs", cursor.pairs, @manifest.index.pair_count)
+    return none
+  }
+
+  first = cursor.responses
+  cursor.responses += matches.size
+  cursor.pairs += matches.sum(found => found.size)
+  PairBatch { first, matches }
+}
+
+// Passes on each pair, as its later response and that one's match.
+pub fn Snapshot.each_pair<E>(self, visit: fn(Size, Match) fails E) {
+  var cursor = PairCursor.new()
+  while @next_pairs(edit cursor) is some(batch) {
+    for offset, matches in batch.matches {
+      for found in matches { visit(batch.first + offset, found) }
+    }
+  }
 }
 
 // The right to change a store, which lasts until it's dropped.
