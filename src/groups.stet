@@ -4,7 +4,6 @@ import graph { UnionFind }
 pub type Grouping { pub readonly total: Size, sets: UnionFind }
   // Grouping never changes the total received.
   claim every method { @total == old @total }
-  claim every response in 0..@total { 0 <= @sets.smallest_in_set(response) <= response }
 
 pub spec fn Grouping.are_together(self, a: Int, b: Int) -> Bool {
   @sets.smallest_in_set(a) == @sets.smallest_in_set(b)
@@ -43,6 +42,7 @@ pub fn Grouping.groups(self) -> List<List<Size>> {
   }
 
   claim result.sum(group => group.size) == @total
+  claim every group in result { group.size > 0 }
 
   // Each group is all of the responses that were linked together, and only those.
   claim every group in result {

@@ -1,11 +1,13 @@
 // What the commands print.
+part proofs/reports
+
 import csv
 import error
 import io
 import ./distinctive
 import ./groups { Grouping }
 import ./manifest { Manifest }
-import ./store { Snapshot }
+import ./store { PairBatch, PairCursor, Snapshot }
 
 pub fn status(state: Manifest) -> Text {
   """
@@ -66,11 +68,101 @@ pub fn print_pairs(snapshot: Snapshot) {
   })
 }
 
+// No pair of the batch has just one of its responses on this side.
+spec fn never_crosses(batch: PairBatch, side: Set<Int>) -> Bool {
+  every offset, matches in batch.matches {
+    every found in matches { side.has(found.earlier) == side.has(batch.first + offset) }
+  }
+}
+
+spec fn no_pair_crosses(side: Set<Int>) -> Bool {
+  every Snapshot.next_pairs returned read {
+    if read is some(batch) { never_crosses(batch, side) }
+  }
+}
+
 fn groups_of(snapshot: Snapshot) -> List<List<Size>> {
+  // Every response that was received is in exactly one group.
+  spec total = snapshot.manifest.received
+  claim if succeeds {
+    result.sum(group => group.size) == total and every response in 0..total {
+      any group in result { group.has(response) }
+    }
+  }
+
+  // It reads the stored pairs to their end, and each is within one group.
+  claim if succeeds { last Snapshot.next_pairs returned none }
+  claim if succeeds {
+    every Snapshot.next_pairs returned read {
+      if read is some(batch) {
+        every offset, matches in batch.matches {
+          every found in matches {
+            any group in result {
+              group.has(found.earlier) and any member in group { member == batch.first + offset }
+            }
+          }
+        }
+      }
+    }
+  }
+
+  // Only a chain of pairs puts two responses together. That is, however the responses are split
+  // into two sides, if no pair has one on each side then no group does.
+  claim every side: Set<Int> {
+    if succeeds and no_pair_crosses(side) {
+      every group in result {
+        every member in group { side.has(member) == side.has(group[0]) }
+      }
+    }
+  }
+
   check_joined(snapshot.manifest)
   var grouping = Grouping.new(snapshot.manifest.received)
-  snapshot.each_pair((later, found) => grouping.link(found.earlier, later))
-  grouping.groups()
+  var cursor = PairCursor.new()
+  loop {
+    invariant grouping.total == total
+    invariant every Snapshot.next_pairs returned read {
+      if read is some(done) { has_linked(grouping, done, done.matches.size) }
+    }
+
+    invariant every side: Set<Int> {
+      if no_pair_crosses(side) { no_group_crosses(grouping, side) }
+    }
+
+    batch = snapshot.next_pairs(edit cursor) else return grouping.groups()
+    link_batch(edit grouping, batch)
+  }
+}
+
+fn link_batch(edit grouping: Grouping, batch: PairBatch) {
+  claim has_only_merged(old grouping, grouping) and has_linked(grouping, batch, batch.matches.size)
+  claim every side: Set<Int> {
+    if no_group_crosses(old grouping, side) and never_crosses(batch, side) {
+      no_group_crosses(grouping, side)
+    }
+  }
+
+  for offset, matches in batch.matches {
+    invariant has_only_merged(old grouping, grouping) and has_linked(grouping, batch, offset)
+    invariant every side: Set<Int> {
+      if no_group_crosses(old grouping, side) and never_crosses(batch, side) {
+        no_group_crosses(grouping, side)
+      }
+    }
+
+    later = batch.first + offset
+    for at, found in matches {
+      invariant has_only_merged(old grouping, grouping) and has_linked(grouping, batch, offset)
+      invariant every done in matches[..at] { are_linked(grouping, done.earlier, later) }
+      invariant every side: Set<Int> {
+        if no_group_crosses(old grouping, side) and never_crosses(batch, side) {
+          no_group_crosses(grouping, side)
+        }
+      }
+
+      grouping.link(found.earlier, later)
+    }
+  }
 }
 
 // Prints a row for every response, even one that's in a group by itself.

@@ -112,7 +112,9 @@ pub fn Snapshot.next_pairs(self, edit cursor: PairCursor) -> PairBatch? {
   // Each batch starts where the last ended, and they run out only at the manifest's totals.
   claim if succeeds {
     if result is some(batch) {
-      batch.first == old cursor.responses and cursor.responses == batch.first + batch.matches.size
+      batch.first == old cursor.responses
+        and cursor.responses == batch.first + batch.matches.size
+        and cursor.pairs == old cursor.pairs + batch.matches.sum(found => found.size)
     } else {
       old cursor.responses == @manifest.index.joined
         and old cursor.pairs == @manifest.index.pair_count
