@@ -280,16 +280,25 @@ test "a join of many batches survives kills, power cuts and a failing disk" with
   })
 }
 
+type Damage = first_byte | last_byte | cut_short | emptied
+
 test "every command refuses a store with any file damaged" with scenarios {
   file = each("s/manifest", "s/responses.log", "s/words-1.log", "s/pairs-1.log")
+  damage = each(Damage.all)
   with_store(() => {
-    _ = output("join s")
+    _ = output("join s --batch-size 2")
     var contents = read_file_bytes(file) else panic("join wrote it")
-    contents[contents.size - 1] ^= 1
+    match damage {
+      :first_byte => contents[0] ^= 1
+      :last_byte => contents[contents.size - 1] ^= 1
+      :cut_short => contents.truncate(contents.size - 1)
+      :emptied => contents.clear()
+    }
+
     write_file(file, contents)
 
     message = "\"{file}\" is damaged or missing, so restore the store from a backup"
-    for command in ["join", "pairs", "groups", "words", "responses", "status"] {
+    for command in ["join", "pairs", "groups", "words", "responses", "status", "reindex"] {
       expect_refusal("{command} s", message)
     }
 

@@ -49,7 +49,11 @@ fn check_joined(state: Manifest) {
   }
 }
 
+spec fn is_unfinished(state: Manifest) -> Bool { state.index.joined < state.received }
+
 pub fn print_pairs(snapshot: Snapshot) {
+  claim if is_unfinished(snapshot.manifest) { fails and print_table never called }
+
   check_joined(snapshot.manifest)
   responses = snapshot.responses()
   sizes = snapshot.indexed().sets.map(set => set.ranks.size)
@@ -82,6 +86,8 @@ spec fn no_pair_crosses(side: Set<Int>) -> Bool {
 }
 
 fn groups_of(snapshot: Snapshot) -> List<List<Size>> {
+  claim if is_unfinished(snapshot.manifest) { fails }
+
   // Every response that was received is in exactly one group.
   spec total = snapshot.manifest.received
   claim if succeeds {
@@ -167,6 +173,8 @@ fn link_batch(edit grouping: Grouping, batch: PairBatch) {
 
 // Prints a row for every response, even one that's in a group by itself.
 pub fn print_groups(snapshot: Snapshot) {
+  claim if is_unfinished(snapshot.manifest) { fails and print_table never called }
+
   groups = groups_of(snapshot)
   responses = snapshot.responses()
   print_table(["group", "size", "id"], print_row => {
@@ -180,6 +188,8 @@ pub fn print_groups(snapshot: Snapshot) {
 
 // Each row says how many distinctive words there are, and lists the `top` rarest.
 pub fn print_words(snapshot: Snapshot, top: Size) {
+  claim if is_unfinished(snapshot.manifest) { fails and print_table never called }
+
   groups = groups_of(snapshot)
   responses = snapshot.responses()
   indexed = snapshot.indexed()
