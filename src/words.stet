@@ -21,7 +21,8 @@ fn normalized(text: Str) -> Text {
   var plain = ""
   for c in text.chars {
     match c {
-      '’' | '‘' | 'ʼ' | '´' | '`' => plain.push('\'')
+      '’' | '‘' | 'ʼ' | '´' | '`' | '\u{1fef}' | '\u{1ffd}' | '\u{ff40}' => plain.push('\'')
+      '\u{149}' => plain.add("'n")   // Afrikaans has these two as one character.
       '\u{200b}' => plain.push(' ')  // A zero-width space is there to separate words.
       else => if Int(c) < 128 or not unicode.is_default_ignorable(c) { plain.push_char(c) }
     }

@@ -27,3 +27,25 @@ test "an emoji isn't a word" { expect listed("❤\u{fe0f} yes👍") == "yes" }
 test "a text's words are the words of its parts" (first: Text, second: Text) {
   expect of("{first} . {second}") == of(first).union(of(second))
 }
+
+test "an apostrophe that's encoded another way is still one" {
+  expect listed("\u{149} ʼn 'n") == "n"
+  expect listed("don\u{1fef}t don\u{1ffd}t don\u{ff40}t") == "don't"
+}
+
+test "no character's other encodings or cases give other words" {
+  for code in 0..0x20000 {
+    c = Char.of(u32(code)) else continue
+    text = "a{c}b"
+    var others: List<Text> = [unicode.nfd(text), unicode.lower(text)]
+
+    // A lone acute accent is typed as an apostrophe, but it decomposes to a space and a mark.
+    if c is not '´' | '\u{1ffd}' { others.push(unicode.nfkd(text)) }
+
+    // The capital of Turkish ı is I, which is also the capital of i.
+    if c != 'ı' { others.push(unicode.upper(text)) }
+    for other in others {
+      if other != text { expect listed(other) == listed(text) }
+    }
+  }
+}
