@@ -305,3 +305,64 @@ test "every command refuses a store with any file damaged" with scenarios {
     expect_refusal("add s tuesday.csv", message)
   })
 }
+
+// The first release wrote these files, and had joined three of their four responses. Don't make
+// them again, since the other tests only read what the same build wrote.
+const earlier_store = embed "golden/"
+
+test "a store from an earlier release keeps its responses, and its join resumes" with scenarios {
+  with_tool(() => {
+    _ = output("init s")
+    for (name, contents) in earlier_store { write_file("s/{name}", contents) }
+    expect output("responses s") == """
+      id,text
+      ann,"Don’t close our Café, it is well-used"
+      bob,DON'T close our café: it is well used
+      cat,图书馆 2028
+      dan,"Don’t close our café, it is well loved"
+
+      """
+
+    expect output("join s") == "4 joined, 0 waiting, 3 pairs\n"
+    expect output("pairs s") == """
+      earlier,later,shared,combined,percent
+      ann,bob,8,8,100
+      ann,dan,7,9,77
+      bob,dan,7,9,77
+
+      """
+  })
+}
+
+// With so few ids and texts, files often repeat a response, or change one.
+type Row { id: Word, text: Few }
+type Rows = List<Row> where it.size <= 3
+
+test "after any files, the store has each accepted response once" (files: List<Rows>)
+    with scenarios {
+  with_tool(() => {
+    _ = output("init s")
+    var kept = List<Row>()
+    for rows in files {
+      var combined = copy kept
+      for row in rows { combined.push_unique(row) }
+      is_valid = has_no_id_twice(rows) and has_no_id_twice(combined)
+      finished = run_command("add s -", input: as_csv(rows))
+      expect finished.exit_code == if is_valid { 0 } else { 1 }
+      if is_valid {
+        added = combined.size - kept.size
+        expect finished.stdout
+          == "{added} added, {rows.size - added} already stored, {combined.size} in all\n"
+        kept = combined
+      }
+
+      expect output("responses s") == as_csv(kept)
+    }
+  })
+}
+
+fn has_no_id_twice(rows: [Row]) -> Bool { Set.of(rows.map(row => row.id)).size == rows.size }
+
+fn as_csv(rows: [Row]) -> Text {
+  "id,text\n" + rows.map(row => "{row.id.name},{row.text}\n").join("")
+}
