@@ -49,6 +49,20 @@ def exhaustive_pairs(responses):
                 yield [str(n) for n in (earlier, later, shared, combined, 100 * shared // combined)]
 
 
+def connected_groups(pairs):
+    group_of = [{n} for n in range(TOTAL)]
+    for earlier, later, *_ in pairs:
+        kept, merged = group_of[int(earlier)], group_of[int(later)]
+        if kept is not merged:
+            kept |= merged
+            for member in merged:
+                group_of[member] = kept
+    groups = [sorted(group) for n, group in enumerate(group_of) if n == min(group)]
+    for number, group in enumerate(sorted(groups, key=len, reverse=True), start=1):
+        for member in group:
+            yield [str(n) for n in (number, len(group), member)]
+
+
 def run(*arguments, stdin=None):
     return subprocess.run(
         [PROGRAM, *arguments], input=stdin, stdout=subprocess.PIPE, text=True, check=True
@@ -96,5 +110,6 @@ groups = report("groups")
 group_of = {response: group for group, _, response in groups}
 assert sorted(int(response) for _, _, response in groups) == list(range(TOTAL))
 assert all(group_of[earlier] == group_of[later] for earlier, later, *_ in pairs)
+assert groups == list(connected_groups(pairs))
 assert [row[:2] for row in report("words")] == [[group, response] for group, _, response in groups]
 assert report("responses") == [[str(n), " ".join(words)] for n, words in enumerate(responses)]
