@@ -66,6 +66,8 @@ pub fn Index.add(edit self, take set: WordSet) {
   size = u32(set.ranks.size)
   for position in 0..similarity.prefix_size(@threshold, size) {
     invariant every done in 0..position { is_posted(@postings, set.ranks, response, done) }
+
+    // The new postings belong to a set that hasn't been pushed yet.
     invariant every each, postings in @postings {
       every posting in postings {
         (@sets + [set]).get(posting.response) is some(owner)
@@ -147,13 +149,8 @@ fn Index.candidates(self, response: Size) -> BitSet {
       }
     }
 
-    spec before = candidates
     postings = @postings[own[position]]
     for at, posting in postings {
-      invariant every number: Int {
-        if before.has(number) { candidates.has(number) }
-      }
-
       invariant every seen in postings[..at] {
         if seen.response < response and passes_filters(@threshold, own.size, position, seen) {
           candidates.has(seen.response)

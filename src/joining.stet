@@ -110,7 +110,6 @@ fn index_next(
 
   batch = responses[index.sets.size..].first_items(count)
   sets = parallel.map(batch, each => order.word_set(each.text) else panic("every word was ranked"))
-  prove every at, set in sets { spells(order.words, set, batch[at].text) }
   index.add_all(sets)
   sets
 }

@@ -40,13 +40,7 @@ pub fn WordOrder.add(edit self, word: Text) {
 pub fn WordOrder.add_all(edit self, added: [Text]) {
   claim if (old @words + added).all_distinct(word => word) { @words == old @words + added }
 
-  for at, word in added {
-    invariant if (old @words + added).all_distinct(each => each) {
-      @words == old @words + added[..at]
-    }
-
-    @add(word)
-  }
+  for word in added { @add(word) }
 }
 
 spec fn user_count(texts: [Str], word: Text) -> Int { texts.count(text => words.has(text, word)) }

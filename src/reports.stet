@@ -126,7 +126,6 @@ fn groups_of(snapshot: Snapshot) -> List<List<Size>> {
   var grouping = Grouping.new(snapshot.manifest.received)
   var cursor = PairCursor.new()
   loop {
-    invariant grouping.total == total
     invariant every Snapshot.next_pairs returned read {
       if read is some(done) { has_linked(grouping, done, done.matches.size) }
     }
@@ -149,13 +148,6 @@ fn link_batch(edit grouping: Grouping, batch: PairBatch) {
   }
 
   for offset, matches in batch.matches {
-    invariant has_only_merged(old grouping, grouping) and has_linked(grouping, batch, offset)
-    invariant every side: Set<Int> {
-      if no_group_crosses(old grouping, side) and never_crosses(batch, side) {
-        no_group_crosses(grouping, side)
-      }
-    }
-
     later = batch.first + offset
     for at, found in matches {
       invariant has_only_merged(old grouping, grouping) and has_linked(grouping, batch, offset)
