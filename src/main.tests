@@ -72,6 +72,22 @@ test "of two inits at once, only one succeeds" with scenarios {
   with_tool(() => check_concurrent("init s", "init s --threshold 10", reads: ["status s"]))
 }
 
+test "an init that was cut short can be run again" with scenarios {
+  with_tool(() => {
+    var has_succeeded = false
+    simulate(() => has_succeeded = run_command("init s").exit_code == 0)
+
+    // One that didn't succeed may still have got far enough to make the store.
+    if run_command("add s monday.csv").exit_code != 0 {
+      expect not has_succeeded
+      _ = output("init s")
+      _ = output("add s monday.csv")
+    }
+
+    expect output("responses s") == monday
+  })
+}
+
 test "a missing or damaged manifest is reported" with scenarios {
   with_tool(() => {
     expect_refusal(
