@@ -3,7 +3,7 @@ import parallel
 import ./exhaustive { are_its_pairs, is_index_of }
 import ./index { Index, Match }
 import ./intake { Response }
-import ./order { WordOrder, is_commonest_first, spells }
+import ./order { WordOrder, is_commonest_first }
 import ./similarity { WordSet }
 import ./store { Indexed, Snapshot, Writer }
 
@@ -48,14 +48,14 @@ pub fn run(edit writer: Writer, batch_size: Count, max_batches: Count?) {
   }
 
   // It stops only when none are waiting, or at its limit.
-  claim if succeeds {
-    writer.manifest.waiting()
-      == if max_batches is some(limit) {
-        max((old writer).manifest.waiting() - limit * batch_size, 0)
-      } else {
-        0
-      }
+  spec total = (old writer).manifest.received
+  spec target = if max_batches is some(limit) {
+    min((old writer).manifest.index.joined + limit * batch_size, total)
+  } else {
+    total
   }
+
+  claim if succeeds { writer.manifest.index.joined == target }
 
   start = writer.manifest.index
   if writer.manifest.waiting() == 0 { return }
