@@ -257,6 +257,15 @@ pub fn Writer.commit_batch(edit self, batch: Indexed, matches: List<List<Match>>
 pub fn Writer.replace_index(edit self, threshold: Percent) {
   claim before manifest.save(_, saved) { has_same_responses(saved, old @manifest) }
 
+  // Nothing that was found under the old order or threshold is carried over.
+  claim before manifest.save(_, saved) {
+    saved.index.threshold == threshold
+      and saved.index.generation > old @manifest.index.generation
+      and saved.index.joined == 0
+      and saved.index.words.size == 0
+      and saved.index.pairs.size == 0
+  }
+
   // Only the old index's files are removed, and only once nothing counts on them.
   spec generation = old @manifest.index.generation
   claim before io.remove(path, _) {
