@@ -1,3 +1,4 @@
+import file_details
 import system { FakeDisk }
 import ./joining
 
@@ -44,4 +45,20 @@ test "so is one that's at odds with the number of words or pairs" {
   expect refusal(snapshot => _ = snapshot.indexed()) == "words should be 5, but its log has 4"
   expect refusal(snapshot => snapshot.each_pair((_, _) => {}))
     == "pairs should be 0, but its log has 1"
+}
+
+test "a join leaves alone a store that takes its store's name" {
+  create("first", 80)
+  file_details.make_symlink("first", "s")
+  receive([("ann", "no road"), ("bob", "No road!")])
+  var writer = open_to_write("s")
+
+  io.remove("s")
+  create("second", 80)
+  file_details.make_symlink("second", "s")
+  receive([("cat", "yes please")])
+
+  joining.run(edit writer, 1, none)
+  expect open("second").responses() == [Response { id: "cat", text: "yes please" }]
+  expect open("first").manifest.index.pair_count == 1
 }
