@@ -21,6 +21,29 @@ claim never uses files except [
   store.remove_previous_index,
 ]
 
+// A path can come to lead to another store while a command runs. So apart from reading the CSV
+// file, a path is only used to open a store's folder, and the rest goes through what's open.
+claim never uses files except [
+  io.reader_or_stdin,
+  io.Reader.read_all,
+  io.Folder.open_or_create,
+  io.Folder.open_to_edit,
+  io.Folder.open_to_read,
+  io.Folder.list_names,
+  io.Folder.lock,
+  io.Folder.open,
+  io.Folder.open_to_write,
+  io.Folder.read,
+  io.Folder.remove,
+  io.Folder.save,
+  io.Folder.sync,
+  io.File.read_exact,
+  io.File.read_with,
+  io.File.resize,
+  io.File.sync,
+  io.File.write_at,
+]
+
 claim never uses log.append except [Writer.add_responses, Writer.commit_batch]
 
 claim never uses manifest.save except [
@@ -128,6 +151,12 @@ fn print_progress(state: Manifest) {
 }
 
 fn run(command: Command) {
+  // A command looks its store up just once.
+  claim io.Folder.open_or_create.calls.size
+    + io.Folder.open_to_edit.calls.size
+    + io.Folder.open_to_read.calls.size
+    <= 1
+
   match command {
     :init(folder, options) => store.create(folder.path(), options.threshold)
     :add(folder, file, options) => add(folder.path(), file.path(), options)
