@@ -29,6 +29,8 @@
 - Headings are matched whatever their case. Ids are matched exactly, apart from spaces around them.
 - A cell of a report that a spreadsheet would run as a formula gets a `'` in front. What's stored
   doesn't change.
+- A command keeps to the store that it opened, even if that's renamed or a link to it is changed.
+  The store's own files can't be symbolic links.
 - Reports depend only on the responses, the order they came in and the threshold, and not on when
   each join ran. Groups of the same size, and a group's members, are in the order received.
   Distinctive words that are equally rare are in alphabetical order.

@@ -24,13 +24,14 @@ pub Damaged is Shown {
 pub type Reader { file: io.File?, size: Size }
 
 // Checks the whole log first, so that nothing is ever reported from one that's damaged.
-pub fn open(path: Path, extent: Extent) -> Reader {
+pub fn open(folder: io.Folder, name: Str, extent: Extent) -> Reader {
   if extent.size == 0 { return Reader { file: none, size: 0 } }
 
-  file = io.open(path) catch io.Error { reason: :missing, .. } { fail Damaged { file: "{path}" } }
+  damaged = Damaged { file: folder.name_of(name) }
+  file = folder.open(name) catch io.Error { reason: :missing, .. } { fail damaged }
   var found = Extent {}
   file.read_with(max_bytes: extent.size, piece => found = found.plus(piece))
-  if found != extent { fail Damaged { file: "{path}" } }
+  if found != extent { fail damaged }
   Reader { file, size: extent.size }
 }
 
@@ -63,7 +64,12 @@ fn read_record(file: io.File, at: Size, end: Size) -> List<u8>? {
 }
 
 // Writes a record after the committed part, and returns the extent that would commit it.
-pub fn append<T: Bytes<Anywhere>>(path: Path, extent: Extent, value: T) -> Extent {
+pub fn append<T: Bytes<Anywhere>>(
+  folder: io.Folder,
+  name: Str,
+  extent: Extent,
+  value: T,
+) -> Extent {
   // The record is on disk before anything can commit it.
   claim if succeeds { io.File.sync returned _ }
   claim before io.File.write_at(_, _, _) { io.File.sync never called }
@@ -71,12 +77,18 @@ pub fn append<T: Bytes<Anywhere>>(path: Path, extent: Extent, value: T) -> Exten
   // What was committed is never cut off or written over.
   claim before io.File.resize(_, size) { size >= extent.size }
   claim before io.File.write_at(_, at, _) { at >= extent.size }
-  claim never uses files except [io.open_to_write, io.File.resize, io.File.write_at, io.File.sync]
+  claim never uses files except [
+    io.Folder.open_to_write,
+    io.File.resize,
+    io.File.write_at,
+    io.File.sync,
+  ]
+
   claim if succeeds { result.size > extent.size }
 
   record = bytes.encode(value)
   header = u64(record.size).le_bytes()
-  var file = io.open_to_write(path)
+  var file = folder.open_to_write(name)
   file.resize(extent.size)  // A run that was killed may have left part of a record.
   file.write_at(extent.size, header)
   file.write_at(extent.size + header_size, record)

@@ -2,15 +2,17 @@ import system { FakeDisk }
 
 with Fs, Disk, FileInfo, FileControl = FakeDisk.new()
 
+fn folder() -> io.Folder { io.Folder.open_to_edit(".") }
+
 fn write_notes(notes: [Text]) -> Extent {
   var extent = Extent {}
-  for note in notes { extent = append("log", extent, note) }
+  for note in notes { extent = append(folder(), "log", extent, note) }
   extent
 }
 
 fn read_notes(extent: Extent) -> List<Text> {
   var notes = List<Text>()
-  open("log", extent).each((take note: Text) => notes.push(note))
+  open(folder(), "log", extent).each((take note: Text) => notes.push(note))
   notes
 }
 
@@ -20,10 +22,10 @@ test "records read back as they were written" (notes: List<Text>) {
 
 test "a record that wasn't committed is ignored, and then replaced" {
   committed = write_notes(["one"])
-  _ = append<Text>("log", committed, "a long record that's abandoned")
+  _ = append<Text>(folder(), "log", committed, "a long record that's abandoned")
   expect read_notes(committed) == ["one"]
 
-  extent = append<Text>("log", committed, "two")
+  extent = append<Text>(folder(), "log", committed, "two")
   expect read_notes(extent) == ["one", "two"]
   expect io.read("log").size == extent.size
 }
@@ -34,11 +36,11 @@ test "a changed byte or a lost end is noticed" {
   at = each(0..extent.size)
   if each(true, false) { contents[at] ^= 1 } else { contents.truncate(at) }
   io.save("log", contents)
-  expect open("log", extent) fails Damaged { .. }
+  expect open(folder(), "log", extent) fails Damaged { .. }
 }
 
 test "so is a missing file" {
   extent = write_notes(["one"])
   io.remove("log")
-  expect open("log", extent) fails Damaged { .. }
+  expect open(folder(), "log", extent) fails Damaged { .. }
 }

@@ -13,9 +13,10 @@ import ./store { Snapshot, Writer }
 // them.
 claim never uses files except [
   files.read,
-  io.lock,
-  io.make_folders,
-  io.sync,
+  io.Folder.open_or_create,
+  io.Folder.open_to_edit,
+  io.Folder.lock,
+  io.Folder.sync,
   log.append,
   manifest.save,
   store.remove_previous_index,
@@ -152,10 +153,7 @@ fn print_progress(state: Manifest) {
 
 fn run(command: Command) {
   // A command looks its store up just once.
-  claim io.Folder.open_or_create.calls.size
-    + io.Folder.open_to_edit.calls.size
-    + io.Folder.open_to_read.calls.size
-    <= 1
+  claim store.create.calls.size + store.open.calls.size + store.open_to_write.calls.size <= 1
 
   match command {
     :init(folder, options) => store.create(folder.path(), options.threshold)

@@ -27,12 +27,11 @@ pub data IndexState {
 
 pub fn Manifest.waiting(self) -> Size { @received - @index.joined }
 
-pub fn load(folder: Path) -> Manifest {
-  path: Path = "{folder}/{file_name}"
-  decode(io.read(path)) else fail Damaged { file: "{path}" }
+pub fn load(folder: io.Folder) -> Manifest {
+  decode(folder.read(file_name)) else fail Damaged { file: folder.name_of(file_name) }
 }
 
-pub fn save(folder: Path, manifest: Manifest) { io.save("{folder}/{file_name}", encode(manifest)) }
+pub fn save(folder: io.Folder, manifest: Manifest) { folder.save(file_name, encode(manifest)) }
 
 fn encode(manifest: Manifest) -> List<u8> {
   body = bytes.encode(manifest)

@@ -12,9 +12,9 @@ import ./log
 import ./manifest { IndexState, Manifest }
 import ./similarity { Percent, WordSet }
 
-fn responses_path(folder: Path) -> Path { "{folder}/responses.log" }
-fn words_path(folder: Path, generation: Int) -> Path { "{folder}/words-{generation}.log" }
-fn pairs_path(folder: Path, generation: Int) -> Path { "{folder}/pairs-{generation}.log" }
+const responses_name = "responses.log"
+fn words_name(generation: Int) -> Text { "words-{generation}.log" }
+fn pairs_name(generation: Int) -> Text { "pairs-{generation}.log" }
 
 // What some batches added to the index: the next words of the order, and the next responses' sets.
 // The postings aren't saved, since the sets give them back in one quick pass.
@@ -23,11 +23,11 @@ pub data Indexed { words: List<Text>, sets: List<WordSet> }
 Indexed is Bytes
 
 // Refuses a folder with anything in it, since that may be a store that has lost its manifest.
-pub fn create(folder: Path, threshold: Percent) {
-  io.make_folders(folder)
-  _lock = io.lock("{folder}/")
-  if io.list_names(folder).any(name => not file_trees.is_unfinished(name)) {
-    fail error.other("{folder} isn't empty")
+pub fn create(path: Path, threshold: Percent) {
+  folder = io.Folder.open_or_create(path)
+  _lock = folder.lock()
+  if folder.list_names().any(name => not file_trees.is_unfinished(name)) {
+    fail error.other("{path} isn't empty")
   }
 
   manifest.save(folder, Manifest { index: IndexState { threshold } })
@@ -41,7 +41,15 @@ pub type Snapshot {
   pairs_log: log.Reader,
 }
 
-pub fn open(folder: Path) -> Snapshot {
+pub fn open(path: Path) -> Snapshot {
+  folder = io.Folder.open_to_read(path) catch io.Error { reason: :missing, .. } {
+    fail not_a_store("{path}")
+  }
+
+  latest_snapshot(folder)
+}
+
+fn latest_snapshot(folder: io.Folder) -> Snapshot {
   loop {
     state = load_manifest(folder)
     return open_logs(folder, state) catch log.Damaged(damage) {
@@ -52,20 +60,20 @@ pub fn open(folder: Path) -> Snapshot {
   }
 }
 
-fn open_logs(folder: Path, state: Manifest) -> Snapshot {
+fn open_logs(folder: io.Folder, state: Manifest) -> Snapshot {
   Snapshot {
     manifest: state,
-    responses_log: log.open(responses_path(folder), state.responses),
-    words_log: log.open(words_path(folder, state.index.generation), state.index.words),
-    pairs_log: log.open(pairs_path(folder, state.index.generation), state.index.pairs),
+    responses_log: log.open(folder, responses_name, state.responses),
+    words_log: log.open(folder, words_name(state.index.generation), state.index.words),
+    pairs_log: log.open(folder, pairs_name(state.index.generation), state.index.pairs),
   }
 }
 
-fn load_manifest(folder: Path) -> Manifest {
-  manifest.load(folder) catch io.Error { reason: :missing, .. } { fail not_a_store(folder) }
+fn load_manifest(folder: io.Folder) -> Manifest {
+  manifest.load(folder) catch io.Error { reason: :missing, .. } { fail not_a_store(folder.name) }
 }
 
-fn not_a_store(folder: Path) -> error.Error {
+fn not_a_store(folder: Str) -> error.Error {
   error.other("{folder} isn't a store, since it has no manifest (`akin init` makes a store)")
 }
 
@@ -145,7 +153,7 @@ pub fn Snapshot.each_pair<E>(self, visit: fn(Size, Match) fails E) {
 
 // The right to change a store, which lasts until it's dropped.
 pub type Writer {
-  folder: Path,
+  folder: io.Folder,
   lock: io.Lock,
   pub readonly at_start: Snapshot,
   pub readonly manifest: Manifest,
@@ -162,13 +170,17 @@ spec fn has_same_responses(a: Manifest, b: Manifest) -> Bool {
 }
 
 // Waits for any other writer to finish.
-pub fn open_to_write(folder: Path) -> Writer {
-  lock = io.lock("{folder}/") catch io.Error { reason: :missing, .. } { fail not_a_store(folder) }
-  at_start = open(folder)
+pub fn open_to_write(path: Path) -> Writer {
+  folder = io.Folder.open_to_edit(path) catch io.Error { reason: :missing, .. } {
+    fail not_a_store("{path}")
+  }
+
+  lock = folder.lock()
+  at_start = latest_snapshot(folder)
 
   // The last writer may have been killed before its manifest was durable, and this one relies on
   // it.
-  io.sync(folder)
+  folder.sync()
   remove_previous_index(folder, at_start.manifest.index)
   Writer { folder, lock, manifest: at_start.manifest, at_start }
 }
@@ -182,16 +194,16 @@ pub fn Writer.add_responses(edit self, added: List<Response>) {
     folder == old @folder
       and next.received == was.received + added.size
       and next.index == was.index
-      and any log.append<List<Response>>(path, from, record) returned extent {
-        path == responses_path(folder)
+      and any log.append<List<Response>>(_, name, from, record) returned extent {
+        name == responses_name
           and from == was.responses
           and record == added
           and next.responses == extent
       }
   }
 
-  claim before log.append(path, from, _) {
-    path == responses_path(old @folder) and from == was.responses
+  claim before log.append(folder, name, from, _) {
+    folder == old @folder and name == responses_name and from == was.responses
   }
 
   // It succeeds only once they're committed.
@@ -199,7 +211,7 @@ pub fn Writer.add_responses(edit self, added: List<Response>) {
   claim @manifest.received == was.received + if succeeds { added.size } else { 0 }
 
   if added.is_empty() { return }
-  responses = log.append(responses_path(@folder), @manifest.responses, added)
+  responses = log.append(@folder, responses_name, @manifest.responses, added)
   @commit(Manifest { ..@manifest, responses, received: @manifest.received + added.size })
 }
 
@@ -215,19 +227,20 @@ pub fn Writer.commit_batch(edit self, batch: Indexed, matches: List<List<Match>>
       and saved.index.generation == earlier.index.generation
       and saved.index.threshold == earlier.index.threshold
       and saved.index.joined == earlier.index.joined + batch.sets.size
-      and (any log.append<Indexed>(path, from, record) returned extent {
-        path == words_path(folder, earlier.index.generation)
+      and (any log.append<Indexed>(_, name, from, record) returned extent {
+        name == words_name(earlier.index.generation)
           and (from, record, extent) == (earlier.index.words, batch, saved.index.words)
       })
-      and any log.append<List<List<Match>>>(path, from, record) returned extent {
-        path == pairs_path(folder, earlier.index.generation)
+      and any log.append<List<List<Match>>>(_, name, from, record) returned extent {
+        name == pairs_name(earlier.index.generation)
           and (from, record, extent) == (earlier.index.pairs, matches, saved.index.pairs)
       }
   }
 
-  claim before log.append(path, from, _) {
-    (path == words_path(old @folder, earlier.index.generation) and from == earlier.index.words)
-      or (path == pairs_path(old @folder, earlier.index.generation) and from == earlier.index.pairs)
+  claim before log.append(folder, name, from, _) {
+    folder == old @folder
+      and ((name == words_name(earlier.index.generation) and from == earlier.index.words)
+        or (name == pairs_name(earlier.index.generation) and from == earlier.index.pairs))
   }
 
   claim if succeeds {
@@ -244,8 +257,8 @@ pub fn Writer.commit_batch(edit self, batch: Indexed, matches: List<List<Match>>
     joined: was.joined + batch.sets.size,
     word_count: was.word_count + batch.words.size,
     pair_count: was.pair_count + matches.sum(found => found.size),
-    words: log.append(words_path(@folder, was.generation), was.words, batch),
-    pairs: log.append(pairs_path(@folder, was.generation), was.pairs, matches),
+    words: log.append(@folder, words_name(was.generation), was.words, batch),
+    pairs: log.append(@folder, pairs_name(was.generation), was.pairs, matches),
   }
 
   @commit(Manifest { ..@manifest, index: next })
@@ -255,7 +268,9 @@ pub fn Writer.commit_batch(edit self, batch: Indexed, matches: List<List<Match>>
 
 // Ends the index's life, and starts an empty one. It's the only way to a new order or threshold.
 pub fn Writer.replace_index(edit self, threshold: Percent) {
-  claim before manifest.save(_, saved) { has_same_responses(saved, old @manifest) }
+  claim before manifest.save(folder, saved) {
+    folder == old @folder and has_same_responses(saved, old @manifest)
+  }
 
   // Nothing that was found under the old order or threshold is carried over.
   claim before manifest.save(_, saved) {
@@ -268,10 +283,10 @@ pub fn Writer.replace_index(edit self, threshold: Percent) {
 
   // Only the old index's files are removed, and only once nothing counts on them.
   spec generation = old @manifest.index.generation
-  claim before io.remove(path, _) {
+  claim before io.Folder.remove(folder, name, _) {
     manifest.save returned _
-      and (path == words_path(old @folder, generation)
-        or path == pairs_path(old @folder, generation))
+      and folder == old @folder
+      and (name == words_name(generation) or name == pairs_name(generation))
   }
 
   next = IndexState { generation: @manifest.index.generation + 1, threshold }
@@ -280,10 +295,10 @@ pub fn Writer.replace_index(edit self, threshold: Percent) {
 }
 
 // Every writer starts with this too, in case the one that replaced the index was killed.
-fn remove_previous_index(folder: Path, current: IndexState) {
+fn remove_previous_index(folder: io.Folder, current: IndexState) {
   if current.generation == 1 { return }
-  io.remove(words_path(folder, current.generation - 1))
-  io.remove(pairs_path(folder, current.generation - 1))
+  folder.remove(words_name(current.generation - 1))
+  folder.remove(pairs_name(current.generation - 1))
 }
 
 fn Writer.commit(edit self, next: Manifest) {

@@ -28,7 +28,7 @@ test "a log that's at odds with the number of responses is refused" {
   var state = joined_store()
   total: Size = each(2, 4)
   state = Manifest { ..state, received: total, index: IndexState { ..state.index, joined: total } }
-  manifest.save("s", state)
+  manifest.save(io.Folder.open_to_edit("s"), state)
 
   problem = "should be {total}, but its log has 3"
   expect refusal(snapshot => _ = snapshot.responses()) == "received {problem}"
@@ -40,7 +40,7 @@ test "so is one that's at odds with the number of words or pairs" {
   var state = joined_store()
   state.index.word_count += 1
   state.index.pair_count -= 1
-  manifest.save("s", state)
+  manifest.save(io.Folder.open_to_edit("s"), state)
 
   expect refusal(snapshot => _ = snapshot.indexed()) == "words should be 5, but its log has 4"
   expect refusal(snapshot => snapshot.each_pair((_, _) => {}))
