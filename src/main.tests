@@ -350,6 +350,26 @@ test "a store from an earlier release keeps its responses, and its join resumes"
   })
 }
 
+// The first release joined ann's "Dit is ŉ slegte plan" here, and split it into other words.
+const outdated_store = embed "outdated/"
+
+test "an index that split its texts differently is refused until it's made again" with scenarios {
+  with_tool(() => {
+    _ = output("init s")
+    for (name, contents) in outdated_store { write_file("s/{name}", contents) }
+    message = "the index doesn't match how this version splits words, so run `akin reindex`"
+    for command in ["join", "pairs", "groups", "words"] { expect_refusal("{command} s", message) }
+
+    write_file("copy.csv", "id,text\nbob,Dit is ŉ slegte plan\n")
+    _ = output("add s copy.csv")
+    expect_refusal("join s", message)
+
+    _ = output("reindex s")
+    _ = output("join s")
+    expect output("pairs s") == "earlier,later,shared,combined,percent\nann,bob,5,5,100\n"
+  })
+}
+
 // With so few ids and texts, files often repeat a response, or change one.
 type Row { id: Word, text: Few }
 type Rows = List<Row> where it.size <= 3
