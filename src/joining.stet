@@ -15,25 +15,25 @@ pub fn run(edit writer: Writer, batch_size: Count, max_batches: Count?) {
   require writer.manifest == writer.at_start.manifest
   proved require writer.added_words.size == 0 and writer.added_sets.size == 0
 
-  // If the index was right when it was read, each commit leaves it right, and has the pairs of the
-  // very next responses.
+  // It succeeds only on an index that has each response's words.
+  claim if succeeds { store.has_read_a_right_index() }
+
+  // Each commit leaves the index right, and has the pairs of the very next responses.
   claim before Writer.commit_batch(so_far, batch, matches) {
     last Snapshot.responses returned received
       and last Snapshot.indexed returned was
-      and if is_index_of(received, was.words, was.sets) {
-        is_index_of(
+      and is_index_of(
+        received,
+        was.words + so_far.added_words + batch.words,
+        was.sets + so_far.added_sets + batch.sets,
+      )
+      and every offset, found in matches {
+        are_its_pairs(
+          so_far.manifest.index.threshold,
           received,
-          was.words + so_far.added_words + batch.words,
-          was.sets + so_far.added_sets + batch.sets,
+          so_far.manifest.index.joined + offset,
+          found,
         )
-          and every offset, found in matches {
-            are_its_pairs(
-              so_far.manifest.index.threshold,
-              received,
-              so_far.manifest.index.joined + offset,
-              found,
-            )
-          }
       }
   }
 

@@ -53,6 +53,7 @@ spec fn is_unfinished(state: Manifest) -> Bool { state.index.joined < state.rece
 
 pub fn print_pairs(snapshot: Snapshot) {
   claim if is_unfinished(snapshot.manifest) { fails and print_table never called }
+  claim before print_table(_, _) { store.has_read_a_right_index() }
 
   check_joined(snapshot.manifest)
   responses = snapshot.responses()
@@ -166,6 +167,7 @@ fn link_batch(edit grouping: Grouping, batch: PairBatch) {
 // Prints a row for every response, even one that's in a group by itself.
 pub fn print_groups(snapshot: Snapshot) {
   claim if is_unfinished(snapshot.manifest) { fails and print_table never called }
+  claim before print_table(_, _) { store.has_read_a_right_index() }
 
   groups = groups_of(snapshot)
   responses = snapshot.responses()
@@ -181,6 +183,7 @@ pub fn print_groups(snapshot: Snapshot) {
 // Each row says how many distinctive words there are, and lists the `top` rarest.
 pub fn print_words(snapshot: Snapshot, top: Size) {
   claim if is_unfinished(snapshot.manifest) { fails and print_table never called }
+  claim before print_table(_, _) { store.has_read_a_right_index() }
 
   groups = groups_of(snapshot)
   responses = snapshot.responses()

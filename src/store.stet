@@ -6,6 +6,7 @@ import bytes { Bytes }
 import error
 import file_trees
 import io
+import ./exhaustive { is_index_of }
 import ./index { Match }
 import ./intake { Response }
 import ./log
@@ -106,6 +107,13 @@ pub fn Snapshot.indexed(self) -> Indexed {
   check_total("joined", whole.sets.size, @manifest.index.joined)
   check_total("words", whole.words.size, @manifest.index.word_count)
   whole
+}
+
+// The index that was last read has just the words of the responses that were last read.
+pub spec fn has_read_a_right_index() -> Bool {
+  last Snapshot.responses returned received
+    and last Snapshot.indexed returned stored
+    and is_index_of(received, stored.words, stored.sets)
 }
 
 // What one batch found: the matches of each response from `first` on.
