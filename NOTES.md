@@ -18,7 +18,7 @@
    responses are in the same group just when a chain of pairs connects them.
 5. A response that was accepted is never lost, changed or counted twice.
 6. However a join is split into batches, stopped or killed, it resumes to the same results.
-7. A damaged store or an unfinished join is never passed off as a result.
+7. A damaged store, an outdated index or an unfinished join is never passed off as a result.
 
 ## Other rules
 - A response with no words is counted, and pairs with nothing, not even with another like it.

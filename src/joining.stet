@@ -4,6 +4,7 @@ import ./exhaustive { are_its_pairs, is_index_of }
 import ./index { Index, Match }
 import ./intake { Response }
 import ./order { WordOrder, is_commonest_first }
+import ./recheck
 import ./similarity { WordSet }
 import ./store { Indexed, Snapshot, Writer }
 
@@ -58,22 +59,20 @@ pub fn run(edit writer: Writer, batch_size: Count, max_batches: Count?) {
   claim if succeeds { writer.manifest.index.joined == target }
 
   start = writer.manifest.index
+  responses = writer.at_start.responses()
+  stored = writer.at_start.indexed()
+  var order = recheck.index(responses, stored)
   if writer.manifest.waiting() == 0 { return }
 
-  responses = writer.at_start.responses()
   waiting = responses[start.joined..].map(response => response.text[..])
-  stored = writer.at_start.indexed()
   var index = Index.new(start.threshold)
   index.add_all(stored.sets)
 
   // The first batch commits the new words of all that's waiting. So a run that resumes finds none,
   // and the order doesn't depend on where the batches end.
-  var order = WordOrder.new()
-  order.add_all(stored.words)
   var new_words = order.unranked_words(waiting)
   order.add_all(new_words)
 
-  spec was_right = is_index_of(responses, stored.words, stored.sets)
   proof exhaustive.an_index_stays_right(responses, stored.words, stored.sets, [], new_words)
 
   var batches = 0
@@ -84,8 +83,8 @@ pub fn run(edit writer: Writer, batch_size: Count, max_batches: Count?) {
     invariant writer.manifest.received == responses.size
     invariant writer.manifest.index.threshold == index.threshold
     invariant index.sets == stored.sets + writer.added_sets
-    invariant if was_right { order.words == stored.words + writer.added_words + new_words }
-    invariant if was_right { is_index_of(responses, order.words, index.sets) }
+    invariant order.words == stored.words + writer.added_words + new_words
+    invariant is_index_of(responses, order.words, index.sets)
 
     first = index.sets.size
     sets = index_next(edit index, order, responses, batch_size)

@@ -7,6 +7,7 @@ import io
 import ./distinctive
 import ./groups { Grouping }
 import ./manifest { Manifest }
+import ./recheck
 import ./store { PairBatch, PairCursor, Snapshot }
 
 pub fn status(state: Manifest) -> Text {
@@ -57,7 +58,9 @@ pub fn print_pairs(snapshot: Snapshot) {
 
   check_joined(snapshot.manifest)
   responses = snapshot.responses()
-  sizes = snapshot.indexed().sets.map(set => set.ranks.size)
+  indexed = snapshot.indexed()
+  _ = recheck.index(responses, indexed)
+  sizes = indexed.sets.map(set => set.ranks.size)
   print_table(["earlier", "later", "shared", "combined", "percent"], print_row => {
     snapshot.each_pair((later, found) => {
       shared = Int(found.shared)
@@ -171,6 +174,7 @@ pub fn print_groups(snapshot: Snapshot) {
 
   groups = groups_of(snapshot)
   responses = snapshot.responses()
+  _ = recheck.index(responses, snapshot.indexed())
   print_table(["group", "size", "id"], print_row => {
     for at, members in groups {
       for member in members {
@@ -188,6 +192,7 @@ pub fn print_words(snapshot: Snapshot, top: Size) {
   groups = groups_of(snapshot)
   responses = snapshot.responses()
   indexed = snapshot.indexed()
+  _ = recheck.index(responses, indexed)
   found = distinctive.by_response(indexed.words, indexed.sets, groups)
   print_table(["group", "id", "count", "words"], print_row => {
     for at, members in groups {
