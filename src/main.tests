@@ -159,6 +159,16 @@ test "later responses are paired with earlier ones" with scenarios {
   })
 }
 
+test "responses with only punctuation pair with nothing" with scenarios {
+  with_tool(() => {
+    _ = output("init s")
+    write_file("in.csv", "id,text\nann,¯\\_(😀)_/¯\nbob,￣￣￣\n")
+    _ = output("add s in.csv")
+    expect output("join s") == "2 joined, 0 waiting, 0 pairs\n"
+    expect output("words s") == "group,id,count,words\n1,ann,0,\n2,bob,0,\n"
+  })
+}
+
 test "a join that was stopped resumes, and until then there's no report" with scenarios {
   with_store(() => {
     _ = output("add s tuesday.csv")
