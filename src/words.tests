@@ -49,3 +49,35 @@ test "no character's other encodings or cases give other words" {
     }
   }
 }
+
+fn has_writing(text: Str) -> Bool {
+  text.chars.any(c => {
+    unicode.is_letter(c) or unicode.is_digit(c) or unicode.script(c) is :han | :hiragana
+  })
+}
+
+test "a sign that spells no letter or digit is never a word, or the start of one" {
+  for code in 0..0x20000 {
+    c = Char.of(u32(code)) else continue
+    if unicode.is_punctuation_or_symbol(c) and not has_writing(unicode.nfkd("{c}")) {
+      expect listed("{c} {c}a b{c}") == "a b"
+    }
+  }
+}
+
+table Piece  | spelling: Str {
+  letter     | "x"
+  chinese    | "图"
+  accent     | "\u{302}"
+  vowel_sign | "\u{93e}"
+  apostrophe | "'"
+  space      | " "
+  emoji      | "👍"
+  overline   | "¯"
+}
+
+test "every word starts with a letter or a digit" (pieces: List<Piece>) {
+  for word in of(pieces.map(piece => piece.spelling).join("")) {
+    expect word.starts_with("x") or word == "图"
+  }
+}
