@@ -23,8 +23,9 @@
 ## Other rules
 - A response with no words is counted, and pairs with nothing, not even with another like it.
 - A word is a run of letters and digits, with any apostrophes inside it. Case, invisible characters
-  and the way a letter is encoded make no difference, but accents do. A hyphen separates words.
-  Case follows Unicode's default rules, so Turkish ı and İ don't match I and i.
+  and the way a letter is encoded make no difference, but accents on letters do. A hyphen or a
+  zero-width space separates words. Case follows Unicode's default rules, so Turkish ı and İ don't
+  match I and i.
 - Each Chinese character or hiragana is a word by itself.
 - Headings are matched whatever their case. Ids are matched exactly, apart from spaces around them.
 - A cell of a report that a spreadsheet would run as a formula gets a `'` in front. What's stored

@@ -2,18 +2,19 @@
 import unicode
 
 // What a character does to the word that's being read.
-type Role = letter | whole_word | apostrophe | separator
+type Role = letter | mark | whole_word | apostrophe | separator
 
 fn role(c: Char) -> Role {
   if c is 'a'..='z' | '0'..='9' { return :letter }
   if c == '\'' { return :apostrophe }
   if Int(c) < 128 { return :separator }
 
+  if unicode.category(c) is :nonspacing_mark | :spacing_mark { return :mark }
+
   // Chinese and Japanese have no spaces, so one edit would otherwise change a whole sentence.
   if unicode.script(c) is :han | :hiragana { return :whole_word }
 
-  is_mark = unicode.category(c) is :nonspacing_mark | :spacing_mark
-  if unicode.is_letter(c) or unicode.is_digit(c) or is_mark { :letter } else { :separator }
+  if unicode.is_letter(c) or unicode.is_digit(c) { :letter } else { :separator }
 }
 
 // Removes the differences that come from how a text was typed or pasted.
@@ -42,6 +43,12 @@ pub fn of(text: Str) -> Set<Text> {
     match kind {
       :letter => {
         if follows_apostrophe and not word.is_empty() { word.push('\'') }
+        word.push_char(c)
+      }
+      // An accent belongs to the letter before it. Normalizing leaves some with none, as for ¯.
+      :mark => if word.is_empty() or follows_apostrophe {
+        end_word(edit word, edit found)
+      } else {
         word.push_char(c)
       }
       :apostrophe => if follows_apostrophe { end_word(edit word, edit found) }

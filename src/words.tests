@@ -22,6 +22,10 @@ test "other scripts have words too" {
   expect listed("图书馆abc图") == "图 书 馆 abc"
 }
 
+test "an accent counts only on a letter" {
+  expect listed("x\u{302}\u{323}y \u{302}z a'\u{302}b") == "x\u{323}\u{302}y z a b"
+}
+
 test "an emoji isn't a word" { expect listed("❤\u{fe0f} yes👍") == "yes" }
 
 test "a text's words are the words of its parts" (first: Text, second: Text) {
