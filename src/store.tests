@@ -18,6 +18,11 @@ fn receive(rows: [(Str, Str)]) {
   writer.add_responses(rows.map(((id, text)) => Response { id, text }))
 }
 
+fn join_one() {
+  var writer = open_to_write("s")
+  joining.run(edit writer, 1, 1)
+}
+
 fn refusal<E: Shown>(read: fn(Snapshot) fails E) -> Text {
   snapshot = open("s")
   read(snapshot) catch e { return "{e}".trim_prefix("the store is damaged: ") }
@@ -61,4 +66,17 @@ test "a join leaves alone a store that takes its store's name" {
   joining.run(edit writer, 1, none)
   expect open("second").responses() == [Response { id: "cat", text: "yes please" }]
   expect open("first").manifest.index.pair_count == 1
+}
+
+test "a join stops if a backup is copied over its store" {
+  create("s", 80)
+  receive([("ann", "no road"), ("bob", "yes please"), ("cat", "No road!")])
+  join_one()
+  backup = io.list_names("s").map(name => (copy name, io.read("s/{name}")))
+  join_one()
+
+  var writer = open_to_write("s")
+  for (name, contents) in backup { io.save("s/{name}", contents) }
+  expect joining.run(edit writer, 1, none) fails log.Damaged { .. }
+  expect open("s").manifest.index.joined == 1
 }
