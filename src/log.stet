@@ -74,6 +74,12 @@ pub fn append<T: Bytes<Anywhere>>(
   claim if succeeds { io.File.sync returned _ }
   claim before io.File.write_at(_, _, _) { io.File.sync never called }
 
+  // No part of the log is made up: it only writes to a file that has all of the committed part.
+  claim before io.File.resize(_, size) { last io.File.size returned found and size <= found }
+  claim before io.File.write_at(_, _, _) {
+    last io.File.size returned found and extent.size <= found
+  }
+
   // What was committed is never cut off or written over.
   claim before io.File.resize(_, size) { size >= extent.size }
   claim before io.File.write_at(_, at, _) { at >= extent.size }
