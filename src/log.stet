@@ -85,6 +85,7 @@ pub fn append<T: Bytes<Anywhere>>(
   claim before io.File.write_at(_, at, _) { at >= extent.size }
   claim never uses files except [
     io.Folder.open_to_write,
+    io.File.size,
     io.File.resize,
     io.File.write_at,
     io.File.sync,
@@ -95,6 +96,7 @@ pub fn append<T: Bytes<Anywhere>>(
   record = bytes.encode(value)
   header = u64(record.size).le_bytes()
   var file = folder.open_to_write(name)
+  if file.size() < extent.size { fail Damaged { file: folder.name_of(name) } }
   file.resize(extent.size)  // A run that was killed may have left part of a record.
   file.write_at(extent.size, header)
   file.write_at(extent.size + header_size, record)

@@ -41,6 +41,7 @@ claim never uses files except [
   io.File.read_exact,
   io.File.read_with,
   io.File.resize,
+  io.File.size,
   io.File.sync,
   io.File.write_at,
 ]
