@@ -8,6 +8,18 @@
 - **What makes a word distinctive?** Here it's a word that sets a response apart from its group:
   no other member uses it, or at most half of the members do. So in a campaign these are the
   writer's own additions, and in a group of one they're simply the response's words.
+- **Should a damaged index lock the responses in?** Here every command refuses the store, even
+  `reindex` and `responses`. So if someone deletes a large pairs log to free space, only a backup
+  helps. `reindex` could ignore the index that it's about to drop, and so repair the store.
+- **Should `responses` be an exact export?** Here it's a report, so `- No` is listed as `'- No`.
+  Fed to `add`, that text is refused, or stored changed in another store, and the id `@bob` is
+  counted again as `'@bob`. It also prints control characters as they are, even to a terminal.
+  Merging stores would need an option that prints the cells exactly.
+- **Are there responses in Thai, Lao, Khmer, Burmese or Turkish?** The first four have no spaces
+  between words, so here a whole phrase is one word, and lightly edited copies can be missed. A
+  Turkish copy in capitals can be too. Mending either needs rules for that language.
+- **Should a sign be read as the letters or digits that it stands for?** Here it is, so CO₂ matches
+  CO2. But Badge™ is then the word badgetm, and 1½ is read as 11/2.
 
 ## Rules that must always hold
 1. The pairs are exactly those that comparing every response with every other would find. None is

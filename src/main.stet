@@ -67,7 +67,7 @@ type Command =
   | pairs(store: cli.File)  // list the pairs
   | groups(store: cli.File)  // list each response's group
   | words(store: cli.File, WordsOptions)  // list each response's distinctive words
-  | responses(store: cli.File)  // list the responses as they were received
+  | responses(store: cli.File)  // list the responses, in the order received
   | reindex(store: cli.File, ReindexOptions)  // start a new index, and keep the responses
   | status(store: cli.File)  // print the store's totals
 
