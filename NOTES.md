@@ -1,23 +1,13 @@
 # Notes
 
 ## Open questions
-- **Does a pair that's exactly on the threshold count?** SPEC.md says "above". Here it counts, as
-  is usual for a similarity join, so that a threshold of 100% finds responses with the same words.
-- **What is overlap?** Here it's the words that two responses share, out of all the words that
-  either uses (Jaccard). So a campaign letter with a long personal story added isn't a copy.
-- **What makes a word distinctive?** Here it's a word that sets a response apart from its group:
-  no other member uses it, or at most half of the members do. So in a campaign these are the
-  writer's own additions, and in a group of one they're simply the response's words.
 - **Should a damaged index lock the responses in?** Here every command refuses the store, even
   `reindex` and `responses`. So if someone deletes a large pairs log to free space, only a backup
   helps. `reindex` could ignore the index that it's about to drop, and so repair the store.
 - **Should `responses` be an exact export?** Here it's a report, so `- No` is listed as `'- No`.
   Fed to `add`, that text is refused, or stored changed in another store, and the id `@bob` is
-  counted again as `'@bob`. It also prints control characters as they are, even to a terminal.
+  counted again as `'@bob`.
   Merging stores would need an option that prints the cells exactly.
-- **Are there responses in Thai, Lao, Khmer, Burmese or Turkish?** The first four have no spaces
-  between words, so here a whole phrase is one word, and lightly edited copies can be missed. A
-  Turkish copy in capitals can be too. Mending either needs rules for that language.
 - **Should a sign be read as the letters or digits that it stands for?** Here it is, so CO₂ matches
   CO2. But Badge™ is then the word badgetm, and 1½ is read as 11/2.
 
@@ -33,15 +23,22 @@
 7. A damaged store, an outdated index or an unfinished join is never passed off as a result.
 
 ## Other rules
+- A pair that's exactly on the threshold counts, so 100% finds responses with the same words.
+- Overlap is the words that two responses share, out of all the words that either uses (Jaccard).
+  So a campaign letter with a long personal story added isn't a copy.
+- A word is distinctive relative to the response's group: no other member uses it, or at most half
+  of the members do. In a group of one, that's all of the response's words.
 - A response with no words is counted, and pairs with nothing, not even with another like it.
 - A word is a run of letters and digits, with any apostrophes inside it. Case, invisible characters
   and the way a letter is encoded make no difference, but accents on letters do. A hyphen or a
   zero-width space separates words. Case follows Unicode's default rules, so Turkish ı and İ don't
   match I and i.
 - Each Chinese character or hiragana is a word by itself.
+- Thai, Lao, Khmer, Burmese and Turkish get no rules of their own.
 - Headings are matched whatever their case. Ids are matched exactly, apart from spaces around them.
 - A cell of a report that a spreadsheet would run as a formula gets a `'` in front. What's stored
   doesn't change.
+- Control characters are printed as they're stored, even to a terminal.
 - A command keeps to the store that it opened, even if that's renamed or a link to it is changed.
   The store's own files can't be symbolic links.
 - Reports depend only on the responses, the order they came in and the threshold, and not on when
