@@ -1,6 +1,7 @@
 // These tests run the real main on a simulated machine.
 import server/scenarios {
-  CommandResult, check_all_or_nothing, check_concurrent, read_file_bytes, run_command, write_file,
+  CommandResult, check_all_or_nothing, check_concurrent, read_file_bytes, remove_file, run_command,
+  write_file,
 }
 import ./model { Model }
 
@@ -329,6 +330,20 @@ test "every command refuses a store with any file damaged" with scenarios {
     }
 
     expect_refusal("add s tuesday.csv", message)
+  })
+}
+
+test "a store that has lost its pairs log lists its responses, and can be repaired" with scenarios {
+  with_store(() => {
+    _ = output("add s tuesday.csv")
+    _ = output("join s")
+    remove_file("s/pairs-1.log")
+    expect output("responses s") == monday + tuesday.trim_prefix("id,text\n")
+    expect_refusal("pairs s", "\"s/pairs-1.log\" is damaged or missing, so run `akin reindex`")
+
+    expect output("reindex s") == "0 joined, 5 waiting, 0 pairs\n"
+    _ = output("join s")
+    expect output("pairs s") == week_of_pairs
   })
 }
 
