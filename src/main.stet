@@ -156,6 +156,11 @@ fn run(command: Command) {
   // A command looks its store up just once.
   claim store.create.calls.size + store.open.calls.size + store.open_to_write.calls.size <= 1
 
+  // Nothing that happens to the index can lock the responses in.
+  claim before log.open(_, name, _) {
+    if command is :responses(_) | :reindex(_, _) { name == store.responses_name }
+  }
+
   match command {
     :init(folder, options) => store.create(folder.path(), options.threshold)
     :add(folder, file, options) => add(folder.path(), file.path(), options)

@@ -347,6 +347,94 @@ test "a store that has lost its pairs log lists its responses, and can be repair
   })
 }
 
+type Mishap = removed | cut(u8) | flipped(u8) | overwritten(List<u8>) | extended(List<u8>)
+
+// Returns whether the file has lost any of what it held.
+fn inflict(mishap: Mishap, file: Str) -> Bool {
+  sound = read_file_bytes(file) else panic("join wrote it")
+  match mishap {
+    :removed => remove_file(file)
+    :cut(size) => write_file(file, sound[..Int(size) % sound.size])
+    :flipped(position) => {
+      var contents = copy sound
+      contents[Int(position) % sound.size] ^= 1
+      write_file(file, contents)
+    }
+    :overwritten(junk) => write_file(file, junk)
+    :extended(junk) => write_file(file, sound + junk)
+  }
+
+  not (read_file_bytes(file) is some(left) and left.starts_with(sound))
+}
+
+test "whatever befalls an index, reindex and join give an undamaged store's reports" (
+  to_words: Mishap?,
+  to_pairs: Mishap?,
+  batches: Few,
+  threshold: Percent?,
+) with scenarios {
+  with_tool(() => {
+    for name in ["s", "twin"] {
+      _ = output("init {name} --threshold 60")
+      for day in ["monday", "tuesday"] { _ = output("add {name} {day}.csv") }
+      _ = output("join {name} --batch-size 2 --max-batches {batches}")
+    }
+
+    var damaged = List<Str>()
+    for (file, fate) in [("s/words-1.log", to_words), ("s/pairs-1.log", to_pairs)] {
+      if fate is some(mishap) and inflict(mishap, file) { damaged.push(file) }
+    }
+
+    if damaged.first() is some(file) {
+      for command in ["add s monday.csv", "join s", "pairs s", "groups s", "words s", "status s"] {
+        expect_refusal(command, "\"{file}\" is damaged or missing, so run `akin reindex`")
+      }
+    }
+
+    expect output("responses s") == output("responses twin")
+    option = if threshold is some(percent) { " --threshold {percent}" } else { "" }
+    for name in ["s", "twin"] {
+      expect output("reindex {name}{option}") == "0 joined, 5 waiting, 0 pairs\n"
+    }
+
+    expect output("status s").starts_with("threshold: {threshold else 60}%\n")
+    for command in ["join", "pairs", "groups", "words", "status"] {
+      expect output("{command} s") == output("{command} twin")
+    }
+  })
+}
+
+test "a repair survives kills, power cuts and a failing disk" with scenarios {
+  with_store(() => {
+    _ = output("add s tuesday.csv")
+    _ = output("join s")
+    write_file("s/words-1.log", "junk")
+    remove_file("s/pairs-1.log")
+    var has_reindexed = false
+    simulate(() => {
+      has_reindexed = run_command("reindex s").exit_code == 0
+      _ = run_command("join s --batch-size 3")
+    })
+
+    early = run_command("pairs s")
+    expect early.stdout == if early.exit_code == 0 { week_of_pairs } else { "" }
+
+    if not has_reindexed { _ = output("reindex s") }
+    expect output("join s") == "5 joined, 0 waiting, 2 pairs\n"
+    expect output("pairs s") == week_of_pairs
+    expect read_file_bytes("s/words-1.log") is none
+  })
+}
+
+test "a repair takes its turn with another command" (other: Concurrent) with scenarios {
+  with_store(() => {
+    write_file("late.csv", "id,text\nfay,Build a bypass\n")
+    _ = output("join s")
+    write_file("s/pairs-1.log", "junk")
+    check_concurrent("reindex s", other.arguments, reads: ["status s", "responses s"])
+  })
+}
+
 // The first release wrote these files, and had joined three of their four responses. Don't make
 // them again, since the other tests only read what the same build wrote.
 const earlier_store = embed "golden/"

@@ -13,7 +13,7 @@ import ./log
 import ./manifest { IndexState, Manifest }
 import ./similarity { Percent, WordSet }
 
-const responses_name = "responses.log"
+pub const responses_name = "responses.log"
 fn words_name(generation: Int) -> Text { "words-{generation}.log" }
 fn pairs_name(generation: Int) -> Text { "pairs-{generation}.log" }
 
