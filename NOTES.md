@@ -1,9 +1,6 @@
 # Notes
 
 ## Open questions
-- **Should a damaged index lock the responses in?** Here every command refuses the store, even
-  `reindex` and `responses`. So if someone deletes a large pairs log to free space, only a backup
-  helps. `reindex` could ignore the index that it's about to drop, and so repair the store.
 - **Should `responses` be an exact export?** Here it's a report, so `- No` is listed as `'- No`.
   Fed to `add`, that text is refused, or stored changed in another store, and the id `@bob` is
   counted again as `'@bob`.
@@ -21,6 +18,8 @@
 5. A response that was accepted is never lost, changed or counted twice.
 6. However a join is split into batches, stopped or killed, it resumes to the same results.
 7. A damaged store, an outdated index or an unfinished join is never passed off as a result.
+8. Whatever has happened to the index logs' contents, `reindex` and then `join` give the reports
+   that an undamaged store would, even if either is killed and run again.
 
 ## Other rules
 - A pair that's exactly on the threshold counts, so 100% finds responses with the same words.
@@ -39,6 +38,7 @@
 - A cell of a report that a spreadsheet would run as a formula gets a `'` in front. What's stored
   doesn't change.
 - Control characters are printed as they're stored, even to a terminal.
+- Bytes after the committed end of a log aren't damage, since a killed command can leave them.
 - A command keeps to the store that it opened, even if that's renamed or a link to it is changed.
   The store's own files can't be symbolic links.
 - Reports depend only on the responses, the order they came in and the threshold, and not on when

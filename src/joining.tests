@@ -21,10 +21,7 @@ fn join(batch_size: Count = 500, max_batches: Count? = none) {
   run(edit writer, batch_size, max_batches)
 }
 
-fn reindex() {
-  var writer = store.open_to_write("s")
-  writer.replace_index(80)
-}
+fn reindex() { _ = store.replace_index("s", 80) }
 
 fn stored_order() -> List<Text> { store.open("s").indexed().words }
 

@@ -50,14 +50,14 @@ claim never uses log.append except [Writer.add_responses, Writer.commit_batch]
 
 claim never uses manifest.save except [
   store.create,
+  store.replace_index,
   Writer.add_responses,
   Writer.commit_batch,
-  Writer.replace_index,
 ]
 
 claim never uses Writer.add_responses except [add]
 claim never uses Writer.commit_batch except [joining.run]
-claim never uses Writer.replace_index except [reindex]
+claim never uses store.replace_index except [reindex]
 
 // Finds the responses to a consultation that are nearly identical.
 type Command =
@@ -142,9 +142,7 @@ fn join(folder: Path, options: JoinOptions) {
 }
 
 fn reindex(folder: Path, options: ReindexOptions) {
-  var writer = store.open_to_write(folder)
-  writer.replace_index(options.threshold else writer.manifest.index.threshold)
-  print_progress(writer.manifest)
+  print_progress(store.replace_index(folder, options.threshold))
 }
 
 fn print_progress(state: Manifest) {
@@ -154,7 +152,12 @@ fn print_progress(state: Manifest) {
 
 fn run(command: Command) {
   // A command looks its store up just once.
-  claim store.create.calls.size + store.open.calls.size + store.open_to_write.calls.size <= 1
+  claim store.create.calls.size
+      + store.open.calls.size
+      + store.open_to_write.calls.size
+      + store.responses_in.calls.size
+      + store.replace_index.calls.size
+    <= 1
 
   // Nothing that happens to the index can lock the responses in.
   claim before log.open(_, name, _) {
@@ -168,7 +171,7 @@ fn run(command: Command) {
     :pairs(folder) => reports.print_pairs(store.open(folder.path()))
     :groups(folder) => reports.print_groups(store.open(folder.path()))
     :words(folder, options) => reports.print_words(store.open(folder.path()), options.top)
-    :responses(folder) => reports.print_responses(store.open(folder.path()))
+    :responses(folder) => reports.print_responses(store.responses_in(folder.path()))
     :reindex(folder, options) => reindex(folder.path(), options)
     :status(folder) => Console.print(reports.status(store.open(folder.path()).manifest))
   }

@@ -309,28 +309,58 @@ test "a join of many batches survives kills, power cuts and a failing disk" with
 
 type Damage = first_byte | last_byte | cut_short | emptied
 
-test "every command refuses a store with any file damaged" with scenarios {
-  file = each("s/manifest", "s/responses.log", "s/words-1.log", "s/pairs-1.log")
+fn spoil(file: Str, damage: Damage) {
+  var contents = read_file_bytes(file) else panic("join wrote it")
+  match damage {
+    :first_byte => contents[0] ^= 1
+    :last_byte => contents[contents.size - 1] ^= 1
+    :cut_short => contents.truncate(contents.size - 1)
+    :emptied => contents.clear()
+  }
+
+  write_file(file, contents)
+}
+
+const store_files = ["s/manifest", "s/responses.log", "s/words-1.log", "s/pairs-1.log"]
+
+const needing_the_index = [
+  "add s tuesday.csv", "join s", "pairs s", "groups s", "words s", "status s",
+]
+
+test "every command refuses damaged responses or a damaged manifest, and changes nothing"
+    with scenarios {
+  file = each("s/manifest", "s/responses.log")
+  damage = each(Damage.all)
+  is_index_damaged_too = each(false, true)
+  with_store(() => {
+    _ = output("join s --batch-size 2")
+    spoil(file, damage)
+    if is_index_damaged_too { spoil("s/words-1.log", damage) }
+    before = store_files.map(name => read_file_bytes(name))
+
+    message = "\"{file}\" is damaged or missing, so restore the store from a backup"
+    for command in needing_the_index { expect_refusal(command, message) }
+    for command in ["responses s", "reindex s"] { expect_refusal(command, message) }
+    expect store_files.map(name => read_file_bytes(name)) == before
+  })
+}
+
+test "every command that needs the index refuses a damaged one" with scenarios {
+  file = each("s/words-1.log", "s/pairs-1.log")
   damage = each(Damage.all)
   with_store(() => {
     _ = output("join s --batch-size 2")
-    var contents = read_file_bytes(file) else panic("join wrote it")
-    match damage {
-      :first_byte => contents[0] ^= 1
-      :last_byte => contents[contents.size - 1] ^= 1
-      :cut_short => contents.truncate(contents.size - 1)
-      :emptied => contents.clear()
-    }
-
-    write_file(file, contents)
-
-    message = "\"{file}\" is damaged or missing, so restore the store from a backup"
-    for command in ["join", "pairs", "groups", "words", "responses", "status", "reindex"] {
-      expect_refusal("{command} s", message)
-    }
-
-    expect_refusal("add s tuesday.csv", message)
+    spoil(file, damage)
+    expect_reindex_advised(file)
+    expect output("responses s") == monday
+    expect output("reindex s") == "0 joined, 3 waiting, 0 pairs\n"
   })
+}
+
+fn expect_reindex_advised(file: Str) {
+  for command in needing_the_index {
+    expect_refusal(command, "\"{file}\" is damaged or missing, so run `akin reindex`")
+  }
 }
 
 test "a store that has lost its pairs log lists its responses, and can be repaired" with scenarios {
@@ -339,7 +369,7 @@ test "a store that has lost its pairs log lists its responses, and can be repair
     _ = output("join s")
     remove_file("s/pairs-1.log")
     expect output("responses s") == monday + tuesday.trim_prefix("id,text\n")
-    expect_refusal("pairs s", "\"s/pairs-1.log\" is damaged or missing, so run `akin reindex`")
+    expect_reindex_advised("s/pairs-1.log")
 
     expect output("reindex s") == "0 joined, 5 waiting, 0 pairs\n"
     _ = output("join s")
@@ -385,12 +415,7 @@ test "whatever befalls an index, reindex and join give an undamaged store's repo
       if fate is some(mishap) and inflict(mishap, file) { damaged.push(file) }
     }
 
-    if damaged.first() is some(file) {
-      for command in ["add s monday.csv", "join s", "pairs s", "groups s", "words s", "status s"] {
-        expect_refusal(command, "\"{file}\" is damaged or missing, so run `akin reindex`")
-      }
-    }
-
+    if damaged.first() is some(file) { expect_reindex_advised(file) }
     expect output("responses s") == output("responses twin")
     option = if threshold is some(percent) { " --threshold {percent}" } else { "" }
     for name in ["s", "twin"] {

@@ -6,6 +6,7 @@ import error
 import io
 import ./distinctive
 import ./groups { Grouping }
+import ./intake { Response }
 import ./manifest { Manifest }
 import ./recheck
 import ./store { PairBatch, PairCursor, Snapshot }
@@ -34,8 +35,7 @@ fn print_table<E>(headings: [Text], fill: fn(fn([Text]) fails io.Error) fails E)
   })
 }
 
-pub fn print_responses(snapshot: Snapshot) {
-  responses = snapshot.responses()
+pub fn print_responses(responses: [Response]) {
   print_table(["id", "text"], print_row => {
     for response in responses { print_row([response.id, response.text]) }
   })

@@ -34,7 +34,14 @@ pub fn create(path: Path, threshold: Percent) {
   manifest.save(folder, Manifest { index: IndexState { threshold } })
 }
 
-// The store as it was at one commit.
+// Unlike the responses, an index can be made again, so damage to its logs has its own remedy.
+pub data DamagedIndex { file: Text }
+
+pub DamagedIndex is Shown {
+  fn text(self) -> LogLine { "{@file} is damaged or missing, so run `akin reindex`" }
+}
+
+// The store as it was at one commit, with all of its logs checked.
 pub type Snapshot {
   pub readonly manifest: Manifest,
   responses_log: log.Reader,
@@ -42,18 +49,12 @@ pub type Snapshot {
   pairs_log: log.Reader,
 }
 
-pub fn open(path: Path) -> Snapshot {
-  folder = io.Folder.open_to_read(path) catch io.Error { reason: :missing, .. } {
-    fail not_a_store("{path}")
-  }
-
-  latest_snapshot(folder)
-}
+pub fn open(path: Path) -> Snapshot { latest_snapshot(folder_to_read(path)) }
 
 fn latest_snapshot(folder: io.Folder) -> Snapshot {
   loop {
     state = load_manifest(folder)
-    return open_logs(folder, state) catch log.Damaged(damage) {
+    return open_logs(folder, state) catch DamagedIndex(damage) {
       // A new index may have replaced this one, and removed its files, since the manifest was read.
       if load_manifest(folder).index.generation == state.index.generation { fail damage }
       continue
@@ -62,11 +63,27 @@ fn latest_snapshot(folder: io.Folder) -> Snapshot {
 }
 
 fn open_logs(folder: io.Folder, state: Manifest) -> Snapshot {
-  Snapshot {
-    manifest: state,
-    responses_log: log.open(folder, responses_name, state.responses),
-    words_log: log.open(folder, words_name(state.index.generation), state.index.words),
-    pairs_log: log.open(folder, pairs_name(state.index.generation), state.index.pairs),
+  // The responses come first, since a new index is no help if they're damaged too.
+  responses_log = log.open(folder, responses_name, state.responses)
+  (words_log, pairs_log) = (
+    log.open(folder, words_name(state.index.generation), state.index.words),
+    log.open(folder, pairs_name(state.index.generation), state.index.pairs),
+  ) catch log.Damaged { file } {
+    fail DamagedIndex { file }
+  }
+
+  Snapshot { manifest: state, responses_log, words_log, pairs_log }
+}
+
+fn folder_to_read(path: Path) -> io.Folder {
+  io.Folder.open_to_read(path) catch io.Error { reason: :missing, .. } {
+    fail not_a_store("{path}")
+  }
+}
+
+fn folder_to_edit(path: Path) -> io.Folder {
+  io.Folder.open_to_edit(path) catch io.Error { reason: :missing, .. } {
+    fail not_a_store("{path}")
   }
 }
 
@@ -89,9 +106,20 @@ fn check_total(what: Str, found: Int, expected: Size) {
 pub fn Snapshot.responses(self) -> List<Response> {
   claim if succeeds { result.size == @manifest.received }
 
+  read_responses(@responses_log, @manifest)
+}
+
+// Returns the same without opening the index, which may be damaged.
+pub fn responses_in(path: Path) -> List<Response> {
+  folder = folder_to_read(path)
+  state = load_manifest(folder)
+  read_responses(log.open(folder, responses_name, state.responses), state)
+}
+
+fn read_responses(responses_log: log.Reader, state: Manifest) -> List<Response> {
   var responses = List<Response>()
-  @responses_log.each((take added: List<Response>) => responses.append(added))
-  check_total("received", responses.size, @manifest.received)
+  responses_log.each((take added: List<Response>) => responses.append(added))
+  check_total("received", responses.size, state.received)
   responses
 }
 
@@ -102,7 +130,9 @@ pub fn Snapshot.indexed(self) -> Indexed {
   @words_log.each((take batch: Indexed) => {
     whole.words.append(take batch.words)
     whole.sets.append(take batch.sets)
-  })
+  }) catch log.Damaged { file } {
+    fail DamagedIndex { file }
+  }
 
   check_total("joined", whole.sets.size, @manifest.index.joined)
   check_total("words", whole.words.size, @manifest.index.word_count)
@@ -137,7 +167,11 @@ pub fn Snapshot.next_pairs(self, edit cursor: PairCursor) -> PairBatch? {
     }
   }
 
-  matches = @pairs_log.next<List<List<Match>>>(edit cursor.at) else {
+  record = @pairs_log.next<List<List<Match>>>(edit cursor.at) catch log.Damaged { file } {
+    fail DamagedIndex { file }
+  }
+
+  matches = record else {
     check_total("joined", cursor.responses, @manifest.index.joined)
     check_total("pairs", cursor.pairs, @manifest.index.pair_count)
     return none
@@ -170,7 +204,7 @@ pub type Writer {
   pub readonly added_words: ProofOnly<List<Text>> = proof_only([]),
   pub readonly added_sets: ProofOnly<List<WordSet>> = proof_only([]),
 }
-  // Joining and starting a new index leave the responses, and their total, as they were.
+  // Joining leaves the responses, and their total, as they were.
   claim every method except [add_responses, commit] { has_same_responses(@manifest, old @manifest) }
 
 spec fn has_same_responses(a: Manifest, b: Manifest) -> Bool {
@@ -179,18 +213,17 @@ spec fn has_same_responses(a: Manifest, b: Manifest) -> Bool {
 
 // Waits for any other writer to finish.
 pub fn open_to_write(path: Path) -> Writer {
-  folder = io.Folder.open_to_edit(path) catch io.Error { reason: :missing, .. } {
-    fail not_a_store("{path}")
-  }
-
+  folder = folder_to_edit(path)
   lock = folder.lock()
   at_start = latest_snapshot(folder)
-
-  // The last writer may have been killed before its manifest was durable, and this one relies on
-  // it.
-  folder.sync()
-  remove_previous_index(folder, at_start.manifest.index)
+  finish_last_change(folder, at_start.manifest)
   Writer { folder, lock, manifest: at_start.manifest, at_start }
+}
+
+// The last writer may have been killed before its manifest was durable, and the next relies on it.
+fn finish_last_change(folder: io.Folder, state: Manifest) {
+  folder.sync()
+  remove_previous_index(folder, state.index)
 }
 
 // Stores all of these responses or none.
@@ -260,13 +293,20 @@ pub fn Writer.commit_batch(edit self, batch: Indexed, matches: List<List<Match>>
   }
 
   was = @manifest.index
+  (words, pairs) = (
+    log.append(@folder, words_name(was.generation), was.words, batch),
+    log.append(@folder, pairs_name(was.generation), was.pairs, matches),
+  ) catch log.Damaged { file } {
+    fail DamagedIndex { file }
+  }
+
   next = IndexState {
     ..was,
     joined: was.joined + batch.sets.size,
     word_count: was.word_count + batch.words.size,
     pair_count: was.pair_count + matches.sum(found => found.size),
-    words: log.append(@folder, words_name(was.generation), was.words, batch),
-    pairs: log.append(@folder, pairs_name(was.generation), was.pairs, matches),
+    words,
+    pairs,
   }
 
   @commit(Manifest { ..@manifest, index: next })
@@ -275,31 +315,56 @@ pub fn Writer.commit_batch(edit self, batch: Indexed, matches: List<List<Match>>
 }
 
 // Ends the index's life, and starts an empty one. It's the only way to a new order or threshold.
-pub fn Writer.replace_index(edit self, threshold: Percent) {
+// It never reads the old index, so it also repairs one that's damaged.
+pub fn replace_index(path: Path, threshold: Percent?) -> Manifest {
+  // It changes nothing unless the responses are sound, and leaves them as they were.
   claim before manifest.save(folder, saved) {
-    folder == old @folder and has_same_responses(saved, old @manifest)
+    last manifest.load(folder) returned was
+      and has_checked_responses(folder, was)
+      and has_same_responses(saved, was)
   }
 
   // Nothing that was found under the old order or threshold is carried over.
   claim before manifest.save(_, saved) {
-    saved.index.threshold == threshold
-      and saved.index.generation > old @manifest.index.generation
+    last manifest.load returned was
+      and saved.index.threshold == (threshold else was.index.threshold)
+      and saved.index.generation > was.index.generation
       and saved.index.joined == 0
       and saved.index.words.size == 0
       and saved.index.pairs.size == 0
   }
 
-  // Only the old index's files are removed, and only once nothing counts on them.
-  spec generation = old @manifest.index.generation
+  // Only an old index's files are removed, and only once nothing counts on them.
   claim before io.Folder.remove(folder, name, _) {
-    manifest.save returned _
-      and folder == old @folder
-      and (name == words_name(generation) or name == pairs_name(generation))
+    last manifest.load(folder) returned was
+      and has_checked_responses(folder, was)
+      and (is_index_log(name, was.index.generation - 1)
+        or (is_index_log(name, was.index.generation) and manifest.save returned _))
   }
 
-  next = IndexState { generation: @manifest.index.generation + 1, threshold }
-  @commit(Manifest { ..@manifest, index: next })
-  remove_previous_index(@folder, next)
+  folder = folder_to_edit(path)
+  _lock = folder.lock()
+  state = load_manifest(folder)
+  _ = log.open(folder, responses_name, state.responses)
+  finish_last_change(folder, state)
+
+  empty = IndexState {
+    generation: state.index.generation + 1,
+    threshold: threshold else state.index.threshold,
+  }
+
+  next = Manifest { ..state, index: empty }
+  manifest.save(folder, next)
+  remove_previous_index(folder, empty)
+  next
+}
+
+spec fn has_checked_responses(folder: io.Folder, state: Manifest) -> Bool {
+  log.open(folder, responses_name, state.responses) returned _
+}
+
+spec fn is_index_log(name: Str, generation: Int) -> Bool {
+  name == words_name(generation) or name == pairs_name(generation)
 }
 
 // Every writer starts with this too, in case the one that replaced the index was killed.

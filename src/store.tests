@@ -77,6 +77,6 @@ test "a join stops if a backup is copied over its store" {
 
   var writer = open_to_write("s")
   for (name, contents) in backup { io.save("s/{name}", contents) }
-  expect joining.run(edit writer, 1, none) fails log.Damaged { .. }
+  expect joining.run(edit writer, 1, none) fails DamagedIndex { .. }
   expect open("s").manifest.index.joined == 1
 }
