@@ -80,3 +80,16 @@ test "a join stops if a backup is copied over its store" {
   expect joining.run(edit writer, 1, none) fails DamagedIndex { .. }
   expect open("s").manifest.index.joined == 1
 }
+
+test "a pair that's altered after the store was opened isn't passed on" {
+  _ = joined_store()
+  snapshot = open("s")
+
+  // The log ends with the number of words that the last pair shares.
+  var file = io.open_to_write("s/pairs-1.log")
+  file.write_at(file.size() - 1, [1])
+
+  var passed_on = List<Match>()
+  expect snapshot.each_pair((_, found) => passed_on.push(found)) fails DamagedIndex { .. }
+  expect passed_on.is_empty()
+}
