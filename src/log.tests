@@ -44,3 +44,17 @@ test "so is a missing file" {
   io.remove("log")
   expect open(folder(), "log", extent) fails Damaged { .. }
 }
+
+test "however a log changes once it's open, only what was committed is read" {
+  notes: List<Text> = ["one", "two"]
+  extent = write_notes(notes)
+  reader = open(folder(), "log", extent)
+
+  at = each(0..extent.size)
+  var file = io.open_to_write("log")
+  if each(true, false) { file.write_at(at, [io.read("log")[at] ^ 1]) } else { file.resize(at) }
+
+  var passed_on = List<Text>()
+  expect reader.each((take note: Text) => passed_on.push(note)) fails Damaged { .. }
+  expect passed_on == notes[..passed_on.size]
+}
