@@ -21,18 +21,35 @@ pub Damaged is Shown {
 }
 
 // A log whose committed part has been checked. An empty log needn't have a file.
-pub type Reader { file: io.File?, size: Size }
+pub type Reader {
+  file: io.File?,
+  ends: List<Extent>,  // the log up to the end of each record
+}
 
 // Checks the whole log first, so that nothing is ever reported from one that's damaged.
 pub fn open(folder: io.Folder, name: Str, extent: Extent) -> Reader {
-  if extent.size == 0 { return Reader { file: none, size: 0 } }
+  if extent.size == 0 { return Reader { file: none, ends: [] } }
 
   damaged = Damaged { file: folder.name_of(name) }
   file = folder.open(name) catch io.Error { reason: :missing, .. } { fail damaged }
-  var found = Extent {}
-  file.read_with(max_bytes: extent.size, piece => found = found.plus(piece))
+  var found = Extent {}, ends = List<Extent>()
+  while found.size < extent.size {
+    at = found.size
+    size = record_size(file, at, extent.size) else fail damaged
+    file.read_with(at, size, piece => found = found.plus(piece))
+    ends.push(found)
+  }
+
   if found != extent { fail damaged }
-  Reader { file, size: extent.size }
+  Reader { file, ends }
+}
+
+// The size includes the header.
+fn record_size(file: io.File, at: Size, end: Size) -> Size? {
+  header = try file.read_exact(at, header_size)
+  size = try Size.of(try header.le64(0))
+  if size > end - at - header_size { return none }
+  header_size + size
 }
 
 fn Extent.plus(self, added: [u8]) -> Extent {
@@ -45,22 +62,19 @@ pub fn Reader.each<T: Bytes<Anywhere> + Owned, E>(self, visit: fn(take T) fails 
   while @next<T>(edit at) is some(record) { visit(record) }
 }
 
-// Returns the record that starts at `at` and moves past it, or returns none at the end.
+// Returns record number `at` and moves past it, or returns none at the end.
 pub fn Reader.next<T: Bytes<Anywhere> + Owned>(self, edit at: Size) -> T? {
   if @file is not some(file) { return none }
-  if at >= @size { return none }
+  end = try @ends.get(at)
+  start = if at == 0 { Extent {} } else { @ends[at - 1] }
 
-  record = read_record(file, at, @size) else fail Damaged { file: "{file.name}" }
-  value = bytes.try_decode<T>(record) else fail Damaged { file: "{file.name}" }
-  at += header_size + record.size
+  // The file may have been altered since it was opened, so the record is checked again.
+  damaged = Damaged { file: "{file.name}" }
+  record = file.read_exact(start.size, end.size - start.size) else fail damaged
+  if start.plus(record) != end { fail damaged }
+  value = bytes.try_decode<T>(record[header_size..]) else fail damaged
+  at += 1
   value
-}
-
-fn read_record(file: io.File, at: Size, end: Size) -> List<u8>? {
-  header = try file.read_exact(at, header_size)
-  size = try Size.of(try header.le64(0))
-  if size > end - at - header_size { return none }
-  file.read_exact(at + header_size, size)
 }
 
 // Writes a record after the committed part, and returns the extent that would commit it.
