@@ -120,6 +120,16 @@ test "responses can come from standard input, under other headings" with scenari
   })
 }
 
+test "an exact export has no marks, and only the quotes that CSV needs" with scenarios {
+  file = "id,text\n@bob,- No\n=ann,\"Why:\r\n- \"\"cost\"\"\"\ncat, '=1;+2\t\ndan,\n"
+  with_tool(() => {
+    _ = output("init s")
+    write_file("in.csv", file)
+    _ = output("add s in.csv")
+    expect output("responses s --exact") == file
+  })
+}
+
 test "a file with one bad row adds nothing" with scenarios {
   with_store(() => {
     write_file("changed.csv", "id,text\nzoe,Hello\nbob,Build two\n")
