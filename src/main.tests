@@ -130,6 +130,54 @@ test "an exact export has no marks, and only the quotes that CSV needs" with sce
   })
 }
 
+// These mean something to CSV, to a spreadsheet or to a terminal.
+table Piece       | spelling: Str {
+  letter          | "é"
+  space           | " "
+  tab             | "\t"
+  comma           | ","
+  semicolon       | ";"
+  quote           | "\""
+  apostrophe      | "'"
+  line_feed       | "\n"
+  carriage_return | "\r"
+  byte_order_mark | "\u{feff}"
+  equals          | "="
+  minus           | "-"
+  at_sign         | "@"
+  null            | "\u{0}"
+  escape          | "\u{1b}"
+}
+
+fn spelled(pieces: [Piece]) -> Text { pieces.map(piece => piece.spelling).join("") }
+fn quoted(cell: Str) -> Text { "\"" + cell.replace("\"", "\"\"") + "\"" }
+
+test "an exact export adds nothing to its store, and gives an empty one the same responses" (
+  rows: List<(List<Piece>, List<Piece>)>,
+) with scenarios {
+  var file = "id,text\n", expected = List<intake.Response>()
+  for (id, text) in rows {
+    response = intake.Response { id: spelled(id).trim(), text: spelled(text) }
+
+    // `add` refuses an id that's blank or repeated.
+    if response.id.is_empty() or expected.any(each => each.id == response.id) { continue }
+    file.add("{quoted(spelled(id))},{quoted(response.text)}\n")
+    expected.push(response)
+  }
+
+  with_tool(() => {
+    for name in ["s", "empty"] { _ = output("init {name}") }
+    write_file("in.csv", file)
+    _ = output("add s in.csv")
+    write_file("export.csv", output("responses s --exact"))
+
+    total = expected.size
+    expect output("add s export.csv") == "0 added, {total} already stored, {total} in all\n"
+    _ = output("add empty export.csv")
+    expect scenarios.main_host().run_function(() => store.responses_in("empty")) == expected
+  })
+}
+
 test "a file with one bad row adds nothing" with scenarios {
   with_store(() => {
     write_file("changed.csv", "id,text\nzoe,Hello\nbob,Build two\n")
