@@ -1,10 +1,6 @@
 # Notes
 
 ## Open questions
-- **Should `responses` be an exact export?** Here it's a report, so `- No` is listed as `'- No`.
-  Fed to `add`, that text is refused, or stored changed in another store, and the id `@bob` is
-  counted again as `'@bob`.
-  Merging stores would need an option that prints the cells exactly.
 - **Should a sign be read as the letters or digits that it stands for?** Here it is, so CO₂ matches
   CO2. But Badge™ is then the word badgetm, and 1½ is read as 11/2.
 
@@ -21,6 +17,8 @@
    Nothing is reported from a damaged file, and a report stops at any damage that's done as it runs.
 8. Whatever has happened to the index logs' contents, `reindex` and then `join` give the reports
    that an undamaged store would, even if either is killed and run again.
+9. An exact export adds nothing to its own store, and gives an empty store the same ids and texts,
+   byte for byte and in the same order.
 
 ## Other rules
 - A pair that's exactly on the threshold counts, so 100% finds responses with the same words.
@@ -36,8 +34,14 @@
 - Each Chinese character or hiragana is a word by itself.
 - Thai, Lao, Khmer, Burmese and Turkish get no rules of their own.
 - Headings are matched whatever their case. Ids are matched exactly, apart from spaces around them.
-- A cell of a report that a spreadsheet would run as a formula gets a `'` in front. What's stored
-  doesn't change.
+- So that a spreadsheet runs no formula, every report but `responses --exact` puts a `'` before an
+  `=`, `@`, `+` or `-`, or its full-width form, that starts a cell or comes straight after a line
+  break, comma, semicolon or tab inside one. So the bullet `- cost` gets one on any line, unless
+  it's indented. Quotes or apostrophes before the sign don't prevent it. A cell that starts with a
+  tab or a line break gets one too. A signed number or a phone number that ends the cell, such as
+  `-5%`, doesn't. What's stored doesn't change.
+- `responses --exact` quotes a cell just if it has a comma, a quote, a CR or an LF, or starts with a
+  byte-order mark, which a reader might otherwise drop.
 - Control characters are printed as they're stored, even to a terminal.
 - Bytes after the committed end of a log aren't damage, since a killed command can leave them.
 - A command keeps to the store that it opened, even if that's renamed or a link to it is changed.

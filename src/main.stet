@@ -67,7 +67,7 @@ type Command =
   | pairs(store: cli.File)  // list the pairs
   | groups(store: cli.File)  // list each response's group
   | words(store: cli.File, WordsOptions)  // list each response's distinctive words
-  | responses(store: cli.File)  // list the responses, in the order received
+  | responses(store: cli.File, ResponsesOptions)  // list the responses, in the order received
   | reindex(store: cli.File, ReindexOptions)  // start a new index, and keep the responses
   | status(store: cli.File)  // print the store's totals
 
@@ -87,6 +87,10 @@ data JoinOptions {
 
 data WordsOptions {
   top: Size = 10,  // how many words to list for each response
+}
+
+data ResponsesOptions {
+  exact: Bool,  // print each id and text as it's stored, for `add` and not for a spreadsheet
 }
 
 data ReindexOptions {
@@ -141,6 +145,15 @@ fn join(folder: Path, options: JoinOptions) {
   print_progress(writer.manifest)
 }
 
+fn list_responses(folder: Path, options: ResponsesOptions) {
+  responses = store.responses_in(folder)
+  if options.exact {
+    reports.export_responses(responses)
+  } else {
+    reports.print_responses(responses)
+  }
+}
+
 fn reindex(folder: Path, options: ReindexOptions) {
   print_progress(store.replace_index(folder, options.threshold))
 }
@@ -161,7 +174,7 @@ fn run(command: Command) {
 
   // Nothing that happens to the index can lock the responses in.
   claim before log.open(_, name, _) {
-    if command is :responses(_) | :reindex(_, _) { name == store.responses_name }
+    if command is :responses(_, _) | :reindex(_, _) { name == store.responses_name }
   }
 
   match command {
@@ -171,7 +184,7 @@ fn run(command: Command) {
     :pairs(folder) => reports.print_pairs(store.open(folder.path()))
     :groups(folder) => reports.print_groups(store.open(folder.path()))
     :words(folder, options) => reports.print_words(store.open(folder.path()), options.top)
-    :responses(folder) => reports.print_responses(store.responses_in(folder.path()))
+    :responses(folder, options) => list_responses(folder.path(), options)
     :reindex(folder, options) => reindex(folder.path(), options)
     :status(folder) => Console.print(reports.status(store.open(folder.path()).manifest))
   }

@@ -120,6 +120,14 @@ test "responses can come from standard input, under other headings" with scenari
   })
 }
 
+test "a spreadsheet's list marks a formula's sign inside a text too" with scenarios {
+  with_store(() => {
+    write_file("in.csv", "id,text\n@bob,\"Why:\n- cost;=1, - time\"\n")
+    _ = output("add s in.csv")
+    expect output("responses s") == monday + "\"'@bob\",\"Why:\n'- cost;'=1, - time\"\n"
+  })
+}
+
 test "an exact export has no marks, and only the quotes that CSV needs" with scenarios {
   file = "id,text\n@bob,- No\n=ann,\"Why:\r\n- \"\"cost\"\"\"\ncat, '=1;+2\t\ndan,\n"
   with_tool(() => {
@@ -475,6 +483,7 @@ test "whatever befalls an index, reindex and join give an undamaged store's repo
 
     if damaged.first() is some(file) { expect_reindex_advised(file) }
     expect output("responses s") == output("responses twin")
+    expect output("responses s --exact") == output("responses twin --exact")
     option = if threshold is some(percent) { " --threshold {percent}" } else { "" }
     for name in ["s", "twin"] {
       expect output("reindex {name}{option}") == "0 joined, 5 waiting, 0 pairs\n"

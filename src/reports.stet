@@ -41,6 +41,29 @@ pub fn print_responses(responses: [Response]) {
   })
 }
 
+// Prints CSV for `add` to read, so no cell is marked, even if a spreadsheet would run it.
+pub fn export_responses(responses: [Response]) {
+  // It prints every response in order, and adds only CSV's own quoting.
+  claim if succeeds {
+    io.printed()
+      == "id,text\n" + responses.flat_map(response => {
+        csv.format_cell(response.id, false, ',')
+          + ","
+          + csv.format_cell(response.text, false, ',')
+          + "\n"
+      })
+  }
+
+  io.with_stdout(print => {
+    print("id,text\n")
+    for response in responses {
+      var row = ""
+      csv.add_exact_row(edit row, [response.id, response.text], ',', :lf)
+      print(row)
+    }
+  })
+}
+
 // A report on only some of the responses would look just like a whole one.
 fn check_joined(state: Manifest) {
   if state.waiting() > 0 {

@@ -24,5 +24,13 @@ expect_exit 0 reindex new/store --threshold 76
 expect_exit 0 join new/store
 grep -qx '2 joined, 0 waiting, 0 pairs' out
 
+rm new/store/pairs-2.log
+expect_exit 1 status new/store
+expect_exit 0 init merged
+"$PROGRAM" responses --exact new/store | expect_exit 0 add merged -
+grep -qx '2 added, 0 already stored, 2 in all' out
+expect_exit 0 reindex new/store
+expect_exit 0 join new/store
+
 expect_exit 1 add new/store missing.csv
 expect_exit 2 join new/store --batch-size 0
