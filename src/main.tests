@@ -443,6 +443,33 @@ test "a store that has lost its pairs log lists its responses, and can be repair
   })
 }
 
+test "signs, an exact export and a repair work together" with scenarios {
+  file = """
+    id,text
+    @bob,"My reasons:
+    - cost, mostly
+    - the ""new"" route"
+    R2,Keep the Blue Badge™ for 1½ hours
+    R3,Keep the Blue Badge for 1 1/2 hours
+    R4,- No
+
+    """
+
+  with_tool(() => {
+    expect output("init s") == ""
+    write_file("in.csv", file)
+    expect output("add s in.csv") == "4 added, 0 already stored, 4 in all\n"
+    expect output("join s") == "4 joined, 0 waiting, 1 pair\n"
+
+    write_file("s/pairs-1.log", "junk\n")
+    expect_reindex_advised("s/pairs-1.log")
+    expect output("responses s --exact") == file
+    expect output("reindex s") == "0 joined, 4 waiting, 0 pairs\n"
+    expect output("join s") == "4 joined, 0 waiting, 1 pair\n"
+    expect output("pairs s") == "earlier,later,shared,combined,percent\nR2,R3,8,8,100\n"
+  })
+}
+
 type Mishap = removed | cut(u8) | flipped(u8) | overwritten(List<u8>) | extended(List<u8>)
 
 // Returns whether the file has lost any of what it held.

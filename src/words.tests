@@ -26,6 +26,11 @@ test "an accent counts only on a letter" {
   expect listed("x\u{302}\u{323}y \u{302}z a'\u{302}b") == "x\u{323}\u{302}y z a b"
 }
 
+test "a trademark or a fraction makes up no word" {
+  expect listed("Blue Badge™ for 1½ hours") == "blue badge for 1 2 hours"
+  expect listed("Dial℠Ride 2¾miles CO₂") == "dial ride 2 3 4 miles co2"
+}
+
 test "an emoji isn't a word" { expect listed("❤\u{fe0f} yes👍") == "yes" }
 
 test "a text's words are the words of its parts" (first: Text, second: Text) {
