@@ -59,6 +59,30 @@ test "no character's other encodings or cases give other words" {
   }
 }
 
+// Returns how a trademark or a fraction should be read. Unicode's tables say what's a fraction.
+fn set_apart(c: Char) -> Text? {
+  if c is '™' | '℠' { return "®" }
+  spelling = unicode.nfkd("{c}")
+  if c != '\u{2044}' and spelling.contains("\u{2044}") {
+    " {spelling.replace("\u{2044}", "/")} "
+  } else {
+    none
+  }
+}
+
+test "no trademark or fraction joins up with what's beside it" {
+  neighbors = ["", "a", "1", "a'", "'s", "\u{302}", "₂", "½"]
+  for code in 0..0x20000 {
+    c = Char.of(u32(code)) else continue
+    reading = set_apart(c) else continue
+    for left in neighbors {
+      for right in neighbors {
+        expect listed("{left}{c}{right}") == listed("{left}{reading}{right}")
+      }
+    }
+  }
+}
+
 fn has_writing(text: Str) -> Bool {
   text.chars.any(c => {
     unicode.is_letter(c) or unicode.is_digit(c) or unicode.script(c) is :han | :hiragana
