@@ -1,8 +1,7 @@
 # Notes
 
 ## Open questions
-- **Should a sign be read as the letters or digits that it stands for?** Here it is, so CO₂ matches
-  CO2. But Badge™ is then the word badgetm, and 1½ is read as 11/2.
+None.
 
 ## Rules that must always hold
 1. The pairs are exactly those that comparing every response with every other would find. None is
@@ -31,6 +30,9 @@
   and the way a letter is encoded make no difference, but accents on letters do. A hyphen or a
   zero-width space separates words. Case follows Unicode's default rules, so Turkish ı and İ don't
   match I and i.
+- ™ and ℠ separate words, as ® does. A fraction that's one character is read as if it had a space on
+  each side, so 1½ has the words of 1 1/2. Any other sign that stands for letters or digits is read
+  as those, so CO₂ matches CO2.
 - Each Chinese character or hiragana is a word by itself.
 - Thai, Lao, Khmer, Burmese and Turkish get no rules of their own.
 - Headings are matched whatever their case. Ids are matched exactly, apart from spaces around them.

@@ -602,6 +602,34 @@ test "an index that split its texts differently is refused until it's made again
   })
 }
 
+// The release that read Badge™ as badgetm wrote these, from "Cut CO₂ by ½", "Blue Badge™ for 1½
+// hours" and "Blue Badge for 1 1/2 hours". In the second store, it had only joined the first.
+const signs_joined = embed "signs_joined/"
+const signs_waiting = embed "signs_waiting/"
+
+test "an older store needs a new index only if it has joined a word that a sign made up"
+    with scenarios {
+  with_tool(() => {
+    for name in ["joined", "waiting"] { _ = output("init {name}") }
+    for (name, contents) in signs_joined { write_file("joined/{name}", contents) }
+    for (name, contents) in signs_waiting { write_file("waiting/{name}", contents) }
+
+    message = "the index doesn't match how this version splits words, so run `akin reindex`"
+    for command in ["join", "pairs", "groups", "words"] {
+      expect_refusal("{command} joined", message)
+    }
+
+    _ = output("reindex joined")
+
+    for name in ["joined", "waiting"] {
+      _ = output("join {name}")
+      expect output("pairs {name}") == "earlier,later,shared,combined,percent\nbob,cat,6,6,100\n"
+    }
+
+    expect output("words waiting") == output("words joined")
+  })
+}
+
 // With so few ids and texts, files often repeat a response, or change one.
 type Row { id: Word, text: Few }
 type Rows = List<Row> where it.size <= 3

@@ -25,6 +25,9 @@ fn normalized(text: Str) -> Text {
       '’' | '‘' | 'ʼ' | '´' | '`' | '\u{1fef}' | '\u{1ffd}' | '\u{ff40}' => plain.push('\'')
       '\u{149}' => plain.add("'n")   // Afrikaans has these two as one character.
       '\u{200b}' => plain.push(' ')  // A zero-width space is there to separate words.
+      // Normalizing spells these out, which would otherwise make badgetm of Badge™, and 11 of 1½.
+      '™' | '℠' => plain.push(' ')
+      '¼'..='¾' | '⅐'..='⅟' | '↉' => plain.add(" {c} ")
       else => if Int(c) < 128 or not unicode.is_default_ignorable(c) { plain.push_char(c) }
     }
   }

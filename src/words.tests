@@ -47,9 +47,10 @@ test "no character's other encodings or cases give other words" {
     c = Char.of(u32(code)) else continue
     text = "a{c}b"
     var others: List<Text> = [unicode.nfd(text), unicode.lower(text)]
+    decomposed = if set_apart(c) is some(reading) { "a{reading}b" } else { unicode.nfkd(text) }
 
     // A lone acute accent is typed as an apostrophe, but it decomposes to a space and a mark.
-    if c is not '´' | '\u{1ffd}' { others.push(unicode.nfkd(text)) }
+    if c is not '´' | '\u{1ffd}' { others.push(decomposed) }
 
     // The capital of Turkish ı is I, which is also the capital of i.
     if c != 'ı' { others.push(unicode.upper(text)) }
