@@ -13,7 +13,8 @@ None.
 5. A response that was accepted is never lost, changed or counted twice.
 6. However a join is split into batches, stopped or killed, it resumes to the same results.
 7. A damaged store, an outdated index or an unfinished join is never passed off as a result.
-   Nothing is reported from a damaged file, and a report stops at any damage that's done as it runs.
+   Nothing is reported from a damaged file. If one is damaged while a report is running, the report
+   stops before it prints anything from the damaged part.
 8. Whatever has happened to the index logs' contents, `reindex` and then `join` give the reports
    that an undamaged store would, even if either is killed and run again.
 9. An exact export adds nothing to its own store, and gives an empty store the same ids and texts,
