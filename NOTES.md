@@ -1,7 +1,12 @@
 # Notes
 
 ## Open questions
-None.
+1. Should a sentence with no words always be printed? Sentences are compared by their words alone,
+   as the ticket says. So if a letter has a sentence with none, such as the middle of `. . .`, a
+   writer's closing `👎` counts as the letter's, and isn't printed. Nor is a sign that's added to
+   one of the letter's sentences.
+2. Should a closing quote or bracket after `。`, `！` or `？` stay with its sentence? The ticket only
+   says so for `.`, `!` and `?`, so it starts the next one.
 
 ## Rules that must always hold
 1. The pairs are exactly those that comparing every response with every other would find. None is
@@ -19,6 +24,15 @@ None.
    that an undamaged store would, even if either is killed and run again.
 9. An exact export adds nothing to its own store, and gives an empty store the same ids and texts,
    byte for byte and in the same order.
+10. Every response is counted once, in just the campaign that comparing it with every letter in
+    whole numbers would give, or in none. The rows of `campaigns` add up to the total received, and
+    agree with `passages`.
+11. Nothing that a writer added is hidden: each sentence of a response either is word for word one
+    of its campaign letter's, or is printed.
+12. Storing or removing a letter never changes the responses, their total, or what the other reports
+    print.
+13. A letter that was stored stays until it's replaced or removed, through a `reindex`, a kill or two
+    commands at once. Damaged letters are never used.
 
 ## Other rules
 - A pair that's exactly on the threshold counts, so 100% finds responses with the same words.
@@ -36,7 +50,8 @@ None.
   as those, so CO₂ matches CO2.
 - Each Chinese character or hiragana is a word by itself.
 - Thai, Lao, Khmer, Burmese and Turkish get no rules of their own.
-- Headings are matched whatever their case. Ids are matched exactly, apart from spaces around them.
+- Headings are matched whatever their case. Ids and letters' names are matched exactly, apart from
+  spaces around them.
 - So that a spreadsheet runs no formula, every report but `responses --exact` puts a `'` before an
   `=`, `@`, `+` or `-`, or its full-width form, that starts a cell or comes straight after a line
   break, comma, semicolon or tab inside one. So the bullet `- cost` gets one on any line, unless
@@ -49,6 +64,18 @@ None.
 - Bytes after the committed end of a log aren't damage, since a killed command can leave them.
 - A command keeps to the store that it opened, even if that's renamed or a link to it is changed.
   The store's own files can't be symbolic links.
-- Reports depend only on the responses, the order they came in and the threshold, and not on when
-  each join ran. Groups of the same size, and a group's members, are in the order received.
-  Distinctive words that are equally rare are in alphabetical order.
+- Reports depend only on the responses, the order they came in, the threshold and the letters, and
+  not on when each join ran or each letter was stored. Groups of the same size, and a group's
+  members, are in the order received. Distinctive words that are equally rare are in alphabetical
+  order.
+- Repeats count toward a letter's three words, so "No, no, no" is a letter, with one phrase.
+- A response that's exactly on the share carries the letter. It only ever belongs to a letter that it
+  carries, even if it shares more phrases with a longer one.
+- White space, around a letter or a passage or after a sentence, is Unicode's. That includes a
+  no-break space, but not a zero-width one.
+- Any number of closing quotes and brackets may come between a `.`, `!` or `?` and the white space.
+- A response of nothing but white space has no own text. One of only signs, such as `👍`, has.
+- Damaged letters stop only the four commands that use letters, and a damaged index stops none of
+  those.
+- A letter that's been replaced or removed is never used again, but its text stays in the store's
+  files.
