@@ -40,7 +40,20 @@ fn normalized(text: Str) -> Text {
 pub fn of(text: Str) -> Set<Text> {
   claim not result.has("")
 
-  var found = Set<Text>(), word = "", follows_apostrophe = false
+  var found = Set<Text>()
+  each_word(text, word => if not found.has(word) { found.add(word) })
+  found
+}
+
+// Returns all the words of a text, repeats included.
+pub fn in_order(text: Str) -> List<Text> {
+  var found = List<Text>()
+  each_word(text, word => found.push(word))
+  found
+}
+
+fn each_word(text: Str, visit: fn(Str)) {
+  var word = "", follows_apostrophe = false
   for c in normalized(text).chars {
     kind = role(c)
     match kind {
@@ -50,23 +63,22 @@ pub fn of(text: Str) -> Set<Text> {
       }
       // An accent belongs to the letter before it. Normalizing leaves some with none, as for ¯.
       :mark => if word.is_empty() or follows_apostrophe {
-        end_word(edit word, edit found)
+        end_word(edit word, visit)
       } else {
         word.push_char(c)
       }
-      :apostrophe => if follows_apostrophe { end_word(edit word, edit found) }
-      :separator => end_word(edit word, edit found)
+      :apostrophe => if follows_apostrophe { end_word(edit word, visit) }
+      :separator => end_word(edit word, visit)
       :whole_word => {
-        end_word(edit word, edit found)
-        found.add("{c}")
+        end_word(edit word, visit)
+        visit("{c}")
       }
     }
 
     follows_apostrophe = kind is :apostrophe
   }
 
-  end_word(edit word, edit found)
-  found
+  end_word(edit word, visit)
 }
 
 // The words that `of` finds, for claims to use.
@@ -80,7 +92,7 @@ pub spec fn list(text: Str) -> [Text] {
 
 pub spec fn has(text: Str, word: Text) -> Bool { list(text).has(word) }
 
-fn end_word(edit word: Text, edit found: Set<Text>) {
-  if not word.is_empty() and not found.has(word) { found.add(word) }
+fn end_word(edit word: Text, visit: fn(Str)) {
+  if not word.is_empty() { visit(word) }
   word.clear()
 }

@@ -6,6 +6,14 @@ test "case, punctuation and repeats make no difference" {
   expect listed(" ... ") == ""
 }
 
+test "the words in order keep their repeats" {
+  expect in_order("No, no. We're NOT 图图!").join(" ") == "no no we're not 图 图"
+}
+
+test "the words in order are the same words" (text: Text) {
+  expect Set.of(in_order(text)).keys() == of(text).keys()
+}
+
 test "an apostrophe counts only inside a word" {
   expect listed("We’re sure we're, 'quoted' pupils' a''b") == "we're sure quoted pupils a b"
   expect listed("don´t don`t donʼt") == "don't"
