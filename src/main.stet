@@ -3,6 +3,7 @@ import error
 import io
 import ./intake
 import ./joining
+import ./letters
 import ./log
 import ./manifest { Manifest }
 import ./reports
@@ -22,8 +23,8 @@ claim never uses files except [
   store.remove_previous_index,
 ]
 
-// A path can come to lead to another store while a command runs. So apart from reading the CSV
-// file, a path is only used to open a store's folder, and the rest goes through what's open.
+// A path can come to lead to another store while a command runs. So apart from reading a CSV file
+// or a letter, a path is only used to open a store's folder, and the rest goes through what's open.
 claim never uses files except [
   io.reader_or_stdin,
   io.Reader.read_all,
@@ -46,9 +47,10 @@ claim never uses files except [
   io.File.write_at,
 ]
 
-claim never uses log.append except [Writer.add_responses, Writer.commit_batch]
+claim never uses log.append except [store.change_letters, Writer.add_responses, Writer.commit_batch]
 
 claim never uses manifest.save except [
+  store.change_letters,
   store.create,
   store.replace_index,
   Writer.add_responses,
@@ -57,6 +59,7 @@ claim never uses manifest.save except [
 
 claim never uses Writer.add_responses except [add]
 claim never uses Writer.commit_batch except [joining.run]
+claim never uses store.change_letters except [change_letters]
 claim never uses store.replace_index except [reindex]
 
 // Finds the responses to a consultation that are nearly identical.
@@ -68,6 +71,8 @@ type Command =
   | groups(store: cli.File)  // list each response's group
   | words(store: cli.File, WordsOptions)  // list each response's distinctive words
   | responses(store: cli.File, ResponsesOptions)  // list the responses, in the order received
+  | add_letter(store: cli.File, name: Text, file: cli.FileOrDash)  // store a campaign's letter
+  | remove_letter(store: cli.File, name: Text)  // remove a campaign's letter
   | reindex(store: cli.File, ReindexOptions)  // start a new index, and keep the responses
   | status(store: cli.File)  // print the store's totals
 
@@ -154,6 +159,14 @@ fn list_responses(folder: Path, options: ResponsesOptions) {
   }
 }
 
+fn add_letter(folder: Path, name: Str, file: Path?) {
+  change_letters(folder, letters.addition(name, io.reader_or_stdin(file).read_all()))
+}
+
+fn change_letters(folder: Path, change: letters.Change) {
+  Console.print(store.change_letters(folder, change).with_noun("letter", "letters"))
+}
+
 fn reindex(folder: Path, options: ReindexOptions) {
   print_progress(store.replace_index(folder, options.threshold))
 }
@@ -169,6 +182,7 @@ fn run(command: Command) {
       + store.open.calls.size
       + store.open_to_write.calls.size
       + store.responses_in.calls.size
+      + store.change_letters.calls.size
       + store.replace_index.calls.size
     <= 1
 
@@ -185,6 +199,8 @@ fn run(command: Command) {
     :groups(folder) => reports.print_groups(store.open(folder.path()))
     :words(folder, options) => reports.print_words(store.open(folder.path()), options.top)
     :responses(folder, options) => list_responses(folder.path(), options)
+    :add_letter(folder, name, file) => add_letter(folder.path(), name, file.path())
+    :remove_letter(folder, name) => change_letters(folder.path(), letters.removal(name))
     :reindex(folder, options) => reindex(folder.path(), options)
     :status(folder) => Console.print(reports.status(store.open(folder.path()).manifest))
   }

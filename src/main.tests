@@ -20,8 +20,17 @@ const tuesday = """
 
   """
 
+const library = "Please keep our town library open on every single Sunday."
+const road = "Build a bypass!"
+
 fn with_tool(scene: fn()) {
-  files: List<(Str, [u8])> = [("monday.csv", monday), ("tuesday.csv", tuesday)]
+  files: List<(Str, [u8])> = [
+    ("monday.csv", monday),
+    ("tuesday.csv", tuesday),
+    ("library.txt", library),
+    ("road.txt", road),
+  ]
+
   scenarios.run(main, autostart: false, files: files, scene)
 }
 
@@ -393,6 +402,8 @@ const needing_the_index = [
   "add s tuesday.csv", "join s", "pairs s", "groups s", "words s", "status s",
 ]
 
+const needing_the_letters = ["add-letter s Road road.txt", "remove-letter s Library"]
+
 test "every command refuses damaged responses or a damaged manifest, and changes nothing"
     with scenarios {
   file = each("s/manifest", "s/responses.log")
@@ -407,6 +418,7 @@ test "every command refuses damaged responses or a damaged manifest, and changes
     message = "\"{file}\" is damaged or missing, so restore the store from a backup"
     for command in needing_the_index { expect_refusal(command, message) }
     for command in ["responses s", "reindex s"] { expect_refusal(command, message) }
+    for command in needing_the_letters { expect_refusal(command, message) }
     expect store_files.map(name => read_file_bytes(name)) == before
   })
 }
@@ -661,4 +673,85 @@ fn has_no_id_twice(rows: [Row]) -> Bool { Set.of(rows.map(row => row.id)).size =
 
 fn as_csv(rows: [Row]) -> Text {
   "id,text\n" + rows.map(row => "{row.id.name},{row.text}\n").join("")
+}
+
+// Starts with Monday's responses, joined, and a letter called Library.
+fn with_letter(scene: fn()) {
+  with_store(() => {
+    _ = output("join s")
+    expect output("add-letter s Library library.txt") == "1 letter\n"
+    scene()
+  })
+}
+
+fn files_of_store() -> List<List<u8>?> {
+  store_files.map(name => read_file_bytes(name)) + [read_file_bytes("s/letters.log")]
+}
+
+test "letters are stored, replaced and removed by their exact names" with scenarios {
+  with_letter(() => {
+    expect output("add-letter s library road.txt") == "2 letters\n"
+    expect output("add-letter s ' Library ' road.txt") == "2 letters\n"
+    expect run_command("add-letter s Road -", input: road).stdout == "3 letters\n"
+    expect output("remove-letter s 'Road '") == "2 letters\n"
+    expect output("remove-letter s Library") == "1 letter\n"
+    expect output("remove-letter s library") == "0 letters\n"
+  })
+}
+
+test "a letter that's refused changes nothing" with scenarios {
+  with_letter(() => {
+    before = files_of_store()
+    expect_refusal("add-letter s '' road.txt", "the name is blank")
+    expect_refusal("add-letter s ' ' road.txt", "the name is blank")
+    write_file("latin.txt", concat(["Keep our caf", [0xe9]]))
+    expect_refusal(
+      "add-letter s Library latin.txt",
+      "the letter isn't UTF-8, so save it as UTF-8 text",
+    )
+    write_file("short.txt", "No vans!")
+    expect_refusal("add-letter s Library short.txt", "a letter needs at least 3 words")
+    expect_refusal("remove-letter s ' '", "the name is blank")
+    expect_refusal("remove-letter s LIBRARY", "no letter is named LIBRARY")
+    expect files_of_store() == before
+  })
+}
+
+const without_letters = ["status s", "responses s", "pairs s", "groups s", "words s"]
+
+test "letters change no other report, and outlast the other commands" with scenarios {
+  with_letter(() => {
+    before = without_letters.map(command => output(command))
+    for change in ["add-letter s Road road.txt", "remove-letter s Library"] {
+      _ = output(change)
+      expect without_letters.map(command => output(command)) == before
+    }
+
+    for command in ["add s tuesday.csv", "reindex s", "join s"] { _ = output(command) }
+    expect output("add-letter s Library library.txt") == "2 letters\n"
+  })
+}
+
+test "damaged letters stop just the commands that use them" with scenarios {
+  damage = each(Damage.all)
+  with_letter(() => {
+    reports = without_letters.map(command => output(command))
+    spoil("s/letters.log", damage)
+    for command in ["reindex s", "join s"] { _ = output(command) }
+    expect without_letters.map(command => output(command)) == reports
+
+    before = files_of_store()
+    message = `"s/letters.log" is damaged or missing, so restore the store from a backup`
+    for command in needing_the_letters { expect_refusal(command, message) }
+    expect files_of_store() == before
+  })
+}
+
+test "a damaged index stops no command that uses letters" with scenarios {
+  with_letter(() => {
+    write_file("s/words-1.log", "junk")
+    remove_file("s/pairs-1.log")
+    for command in needing_the_letters { _ = output(command) }
+    expect_reindex_advised("s/words-1.log")
+  })
 }

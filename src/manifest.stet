@@ -9,8 +9,12 @@ import ./similarity { Percent }
 pub const file_name = "manifest"
 const checksum_size = 4
 
-pub data Manifest { received: Size = 0, responses: Extent = Extent {}, index: IndexState }
-  where index.joined <= received
+pub data Manifest {
+  received: Size = 0,
+  responses: Extent = Extent {},
+  index: IndexState,
+  letters: Extent = Extent {},
+} where index.joined <= received
 
 pub Manifest is Bytes { is_saved = true }
 

@@ -1,4 +1,5 @@
-// A store is a folder that holds a consultation's responses, and the index that joins them.
+// A store is a folder that holds a consultation's responses, the index that joins them, and its
+// campaigns' letters.
 //
 // Every change appends to logs, syncs them, and then saves the manifest. Writers take turns.
 // Readers take no lock, since the part of a log that a manifest has committed never changes.
@@ -9,11 +10,13 @@ import io
 import ./exhaustive { is_index_of }
 import ./index { Match }
 import ./intake { Response }
+import ./letters { Change, Letters }
 import ./log
 import ./manifest { IndexState, Manifest }
 import ./similarity { Percent, WordSet }
 
 pub const responses_name = "responses.log"
+pub const letters_name = "letters.log"
 fn words_name(generation: Int) -> Text { "words-{generation}.log" }
 fn pairs_name(generation: Int) -> Text { "pairs-{generation}.log" }
 
@@ -41,7 +44,7 @@ pub DamagedIndex is Shown {
   fn text(self) -> LogLine { "{@file} is damaged or missing, so run `akin reindex`" }
 }
 
-// The store as it was at one commit, with all of its logs checked.
+// The store as it was at one commit, with its responses and its index checked.
 pub type Snapshot {
   pub readonly manifest: Manifest,
   responses_log: log.Reader,
@@ -121,6 +124,13 @@ fn read_responses(responses_log: log.Reader, state: Manifest) -> List<Response> 
   responses_log.each((take added: List<Response>) => responses.append(added))
   check_total("received", responses.size, state.received)
   responses
+}
+
+fn read_letters(folder: io.Folder, state: Manifest) -> Letters {
+  var stored = Letters()
+  letters_log = log.open(folder, letters_name, state.letters)
+  letters_log.each((take change: Change) => letters.apply(edit stored, change))
+  stored
 }
 
 pub fn Snapshot.indexed(self) -> Indexed {
@@ -312,6 +322,21 @@ pub fn Writer.commit_batch(edit self, batch: Indexed, matches: List<List<Match>>
   @commit(Manifest { ..@manifest, index: next })
   @added_words = proof_only(@added_words + batch.words)
   @added_sets = proof_only(@added_sets + batch.sets)
+}
+
+// Returns how many letters there now are. It never reads the index, which may be damaged.
+pub fn change_letters(path: Path, change: Change) -> Size {
+  folder = folder_to_edit(path)
+  _lock = folder.lock()
+  state = load_manifest(folder)
+  _ = log.open(folder, responses_name, state.responses)
+  var stored = read_letters(folder, state)
+  letters.apply(edit stored, change)
+  finish_last_change(folder, state)
+
+  extent = log.append(folder, letters_name, state.letters, change)
+  manifest.save(folder, Manifest { ..state, letters: extent })
+  stored.size
 }
 
 // Ends the index's life, and starts an empty one. It's the only way to a new order or threshold.

@@ -1,0 +1,46 @@
+// The campaigns' letters, and the changes that can be made to them.
+import bytes { Bytes }
+import error
+import unicode
+import ./words
+
+// A letter needs a phrase, or there'd be nothing to find it by.
+const min_words = 3
+
+// Each letter's text, by its campaign's name.
+pub type Letters = Map<Text, Text>
+
+// A store keeps these, and its letters are what they come to.
+pub type Change = put(name: Text, text: Text) | remove(name: Text)
+
+pub Change is Bytes
+
+// Returns the change that stores what a file holds.
+pub fn addition(name: Str, contents: [u8]) -> Change {
+  key = stored_name(name)
+  file = contents.utf8() else fail error.other("the letter isn't UTF-8, so save it as UTF-8 text")
+  text = unicode.trim(file.trim_prefix("\u{feff}"))
+  if words.in_order(text).size < min_words {
+    fail error.other("a letter needs at least {min_words} words")
+  }
+
+  :put(key, text)
+}
+
+pub fn removal(name: Str) -> Change { :remove(stored_name(name)) }
+
+// A blank name would look like the row for the responses that have no campaign.
+fn stored_name(name: Str) -> Str {
+  trimmed = unicode.trim(name)
+  if trimmed.is_empty() { fail error.other("the name is blank") }
+  trimmed
+}
+
+pub fn apply(edit letters: Letters, change: Change) {
+  match change {
+    :put(name, text) => letters[name] = text
+    :remove(name) => if letters.swap_remove(name) is none {
+      fail error.other("no letter is named {name}")
+    }
+  }
+}
