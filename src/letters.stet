@@ -2,10 +2,7 @@
 import bytes { Bytes }
 import error
 import unicode
-import ./words
-
-// A letter needs a phrase, or there'd be nothing to find it by.
-const min_words = 3
+import ./phrases
 
 // Each letter's text, by its campaign's name.
 pub type Letters = Map<Text, Text>
@@ -20,8 +17,8 @@ pub fn addition(name: Str, contents: [u8]) -> Change {
   key = stored_name(name)
   file = contents.utf8() else fail error.other("the letter isn't UTF-8, so save it as UTF-8 text")
   text = unicode.trim(file.trim_prefix("\u{feff}"))
-  if words.in_order(text).size < min_words {
-    fail error.other("a letter needs at least {min_words} words")
+  if phrases.of(text).is_empty() {
+    fail error.other("a letter needs at least {phrases.word_count} words")
   }
 
   :put(key, text)

@@ -1,0 +1,53 @@
+// Finds the campaign that a response belongs to, by the phrases that it shares with each letter.
+import ./letters { Letters }
+import ./phrases { Phrase }
+import ./similarity { Percent }
+
+pub data Campaign { name: Text, letter: Text, phrase_count: Size }
+
+pub type Campaigns {
+  pub readonly all: List<Campaign>,
+  users: Map<Phrase, List<Size>>,  // the campaigns whose letters have each phrase
+}
+
+// A response belongs to `all[campaign]`, and has `shared` of its letter's phrases.
+pub data Membership { campaign: Size, shared: Size }
+
+pub fn Campaigns.new(stored: Letters) -> Campaigns {
+  var all = List<Campaign>(), users = Map<Phrase, List<Size>>()
+  for name, letter in stored {
+    found = phrases.of(letter)
+    for phrase in found { users.get_or_insert(phrase, []).push(all.size) }
+    all.push(Campaign { name, letter, phrase_count: found.size })
+  }
+
+  Campaigns { all, users }
+}
+
+// Returns none if the text has less than `share` of every letter.
+pub fn Campaigns.find(self, text: Str, share: Percent) -> Membership? {
+  var best: Membership? = none
+  for at, shared in @shared_with_each(text) {
+    if shared == 0 or 100 * shared < share * @all[at].phrase_count { continue }
+    candidate = Membership { campaign: at, shared }
+    if best is not some(leader) or @precedence(candidate) < @precedence(leader) { best = candidate }
+  }
+
+  best
+}
+
+fn Campaigns.shared_with_each(self, text: Str) -> List<Size> {
+  var shared = List.filled(@all.size, Size(0))
+  for phrase in phrases.of(text) {
+    users = @users.get(phrase) else continue
+    for user in users { shared[user] += 1 }
+  }
+
+  shared
+}
+
+// The lowest wins.
+fn Campaigns.precedence(self, membership: Membership) -> (Int, Int, Str) {
+  campaign = @all[membership.campaign]
+  (-membership.shared, campaign.phrase_count, campaign.name)
+}
