@@ -58,6 +58,8 @@
   it's indented. Quotes or apostrophes before the sign don't prevent it. A cell that starts with a
   tab or a line break gets one too. A signed number or a phone number that ends the cell, such as
   `-5%`, doesn't. What's stored doesn't change.
+- Quotes guard against formulas too. Once a cell needs them for that, `passages` and `campaigns` quote
+  the rest of its row, and the other reports all of it.
 - `responses --exact` quotes a cell just if it has a comma, a quote, a CR or an LF, or starts with a
   byte-order mark, which a reader might otherwise drop.
 - Control characters are printed as they're stored, even to a terminal.

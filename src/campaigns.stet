@@ -1,9 +1,12 @@
 // Finds the campaign that a response belongs to, by the phrases that it shares with each letter.
+import parallel
+import ./intake { Response }
 import ./letters { Letters }
+import ./own_text { OwnText, Wording }
 import ./phrases { Phrase }
 import ./similarity { Percent }
 
-pub data Campaign { name: Text, letter: Text, phrase_count: Size }
+pub data Campaign { name: Text, letter: Text, phrase_count: Size, wording: Wording }
 
 pub type Campaigns {
   pub readonly all: List<Campaign>,
@@ -13,15 +16,33 @@ pub type Campaigns {
 // A response belongs to `all[campaign]`, and has `shared` of its letter's phrases.
 pub data Membership { campaign: Size, shared: Size }
 
+pub data Finding { membership: Membership?, own: OwnText }
+
 pub fn Campaigns.new(stored: Letters) -> Campaigns {
   var all = List<Campaign>(), users = Map<Phrase, List<Size>>()
   for name, letter in stored {
     found = phrases.of(letter)
     for phrase in found { users.get_or_insert(phrase, []).push(all.size) }
-    all.push(Campaign { name, letter, phrase_count: found.size })
+    all.push(Campaign {
+      name,
+      letter,
+      phrase_count: found.size,
+      wording: own_text.wording_of(letter),
+    })
   }
 
   Campaigns { all, users }
+}
+
+// Both reports start from this, so that they agree.
+pub fn Campaigns.findings(self, responses: [Response], share: Percent) -> List<Finding> {
+  parallel.filled_by(responses.size, at => @examine(responses[at].text, share))
+}
+
+fn Campaigns.examine(self, text: Str, share: Percent) -> Finding {
+  membership = @find(text, share)
+    else return Finding { membership: none, own: own_text.of(text, Wording()) }
+  Finding { membership, own: own_text.of(text, @all[membership.campaign].wording) }
 }
 
 // Returns none if the text has less than `share` of every letter.

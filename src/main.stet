@@ -73,6 +73,7 @@ type Command =
   | responses(store: cli.File, ResponsesOptions)  // list the responses, in the order received
   | add_letter(store: cli.File, name: Text, file: cli.FileOrDash)  // store a campaign's letter
   | remove_letter(store: cli.File, name: Text)  // remove a campaign's letter
+  | passages(store: cli.File, ShareOptions)  // list each response's campaign and its own text
   | reindex(store: cli.File, ReindexOptions)  // start a new index, and keep the responses
   | status(store: cli.File)  // print the store's totals
 
@@ -98,6 +99,10 @@ data ResponsesOptions {
   exact: Bool,  // print each id and text as it's stored, for `add` and not for a spreadsheet
 }
 
+data ShareOptions {
+  share: Percent = 50,  // how many of a letter's phrases a response needs, to carry it
+}
+
 data ReindexOptions {
   threshold: Percent?,  // a new threshold
 }
@@ -106,6 +111,8 @@ Command is cli.Cli
 InitOptions is cli.Cli { threshold as "--threshold PERCENT" }
 
 ReindexOptions is cli.Cli { threshold as "--threshold PERCENT" }
+
+ShareOptions is cli.Cli { share as "--share PERCENT" }
 
 AddOptions is cli.Cli {
   id_column as "--id-column NAME", text_column as "--text-column NAME"
@@ -167,6 +174,11 @@ fn change_letters(folder: Path, change: letters.Change) {
   Console.print(store.change_letters(folder, change).with_noun("letter", "letters"))
 }
 
+fn list_passages(folder: Path, options: ShareOptions) {
+  (responses, stored) = store.responses_and_letters_in(folder)
+  reports.print_passages(responses, stored, options.share)
+}
+
 fn reindex(folder: Path, options: ReindexOptions) {
   print_progress(store.replace_index(folder, options.threshold))
 }
@@ -182,6 +194,7 @@ fn run(command: Command) {
       + store.open.calls.size
       + store.open_to_write.calls.size
       + store.responses_in.calls.size
+      + store.responses_and_letters_in.calls.size
       + store.change_letters.calls.size
       + store.replace_index.calls.size
     <= 1
@@ -201,6 +214,7 @@ fn run(command: Command) {
     :responses(folder, options) => list_responses(folder.path(), options)
     :add_letter(folder, name, file) => add_letter(folder.path(), name, file.path())
     :remove_letter(folder, name) => change_letters(folder.path(), letters.removal(name))
+    :passages(folder, options) => list_passages(folder.path(), options)
     :reindex(folder, options) => reindex(folder.path(), options)
     :status(folder) => Console.print(reports.status(store.open(folder.path()).manifest))
   }

@@ -402,7 +402,7 @@ const needing_the_index = [
   "add s tuesday.csv", "join s", "pairs s", "groups s", "words s", "status s",
 ]
 
-const needing_the_letters = ["add-letter s Road road.txt", "remove-letter s Library"]
+const needing_the_letters = ["add-letter s Road road.txt", "remove-letter s Library", "passages s"]
 
 test "every command refuses damaged responses or a damaged manifest, and changes nothing"
     with scenarios {
@@ -583,6 +583,9 @@ test "a store from an earlier release keeps its responses, and its join resumes"
 
       """
 
+    expect output("passages s").contains("\ncat,,,4,图书馆 2028\n")
+    expect output("add-letter s Road road.txt") == "1 letter\n"
+
     expect output("join s") == "4 joined, 0 waiting, 3 pairs\n"
     expect output("pairs s") == """
       earlier,later,shared,combined,percent
@@ -753,5 +756,31 @@ test "a damaged index stops no command that uses letters" with scenarios {
     remove_file("s/pairs-1.log")
     for command in needing_the_letters { _ = output(command) }
     expect_reindex_advised("s/words-1.log")
+  })
+}
+
+test "passages cover the responses that are waiting, and get a spreadsheet's marks" with scenarios {
+  with_letter(() => {
+    _ = output("add s tuesday.csv")
+    write_file("in.csv", "id,text\n@fay,=1. Build a bypass\n")
+    _ = output("add s in.csv")
+    _ = output("add-letter s =Road road.txt")
+    expect output("passages s --share 51") == """
+      id,campaign,percent,own_words,own_text
+      ann,Library,100,0,
+      bob,"'=Road","100","0",""
+      cat,Library,87,10,"Please keep our town library open, on every single Saturday!"
+      dan,,,10,Please keep our village library open on every single Saturday
+      eve,,,0,
+      "'@fay","'=Road","100","1","'=1."
+
+      """
+  })
+}
+
+test "a share is a whole percentage" with scenarios {
+  share = each("0", "101", "0.5")
+  with_letter(() => {
+    expect run_command("passages s --share {share}").exit_code == 2
   })
 }

@@ -4,11 +4,14 @@ part proofs/reports
 import csv
 import error
 import io
+import ./campaigns { Campaigns }
 import ./distinctive
 import ./groups { Grouping }
 import ./intake { Response }
+import ./letters { Letters }
 import ./manifest { Manifest }
 import ./recheck
+import ./similarity { Percent }
 import ./store { PairBatch, PairCursor, Snapshot }
 
 pub fn status(state: Manifest) -> Text {
@@ -22,14 +25,29 @@ pub fn status(state: Manifest) -> Text {
     """
 }
 
+// What's quoted when a cell has something that a spreadsheet could misread. It's all one to a CSV
+// reader, but each report's exact output is relied on.
+type Quoting = whole_row | rest_of_row
+
 // Prints CSV. The public wrote some of its cells, so a spreadsheet mustn't run them as formulas.
-fn print_table<E>(headings: [Text], fill: fn(fn([Text]) fails io.Error) fails E) {
+fn print_table<E>(
+  headings: [Text],
+  fill: fn(fn([Text]) fails io.Error) fails E,
+  quoting: Quoting = :whole_row,
+) {
   var writer = csv.Writer.for_people(',', line_ending: :lf)
   io.with_stdout(print => {
     writer.write_row(headings)
     print(writer.take_text())
     fill(row => {
-      writer.write_row(row)
+      match quoting {
+        :whole_row => writer.write_row(row)
+        :rest_of_row => {
+          for cell in row { writer.write_cell(cell) }
+          writer.end_row()
+        }
+      }
+
       print(writer.take_text())
     })
   })
@@ -223,6 +241,25 @@ pub fn print_words(snapshot: Snapshot, top: Size) {
         listed = found[member].first_items(top).map(rank => indexed.words[rank][..]).join(" ")
         print_row(["{at + 1}", responses[member].id, "{found[member].size}", listed])
       }
+    }
+  })
+}
+
+pub fn print_passages(responses: [Response], stored: Letters, share: Percent) {
+  known = Campaigns.new(stored)
+  findings = known.findings(responses, share)
+  headings: List<Text> = ["id", "campaign", "percent", "own_words", "own_text"]
+  print_table(headings, quoting: :rest_of_row, fill: print_row => {
+    for at, finding in findings {
+      var name = "", percent = ""
+      if finding.membership is some(membership) {
+        campaign = known.all[membership.campaign]
+        name = campaign.name
+        percent = "{100 * membership.shared / campaign.phrase_count}"
+      }
+
+      own = finding.own
+      print_row([responses[at].id, name, percent, "{own.word_count}", own.printed()])
     }
   })
 }

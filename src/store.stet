@@ -126,6 +126,14 @@ fn read_responses(responses_log: log.Reader, state: Manifest) -> List<Response> 
   responses
 }
 
+// Returns both as they were at one commit, and doesn't open the index either.
+pub fn responses_and_letters_in(path: Path) -> (List<Response>, Letters) {
+  folder = folder_to_read(path)
+  state = load_manifest(folder)
+  responses = read_responses(log.open(folder, responses_name, state.responses), state)
+  (responses, read_letters(folder, state))
+}
+
 fn read_letters(folder: io.Folder, state: Manifest) -> Letters {
   var stored = Letters()
   letters_log = log.open(folder, letters_name, state.letters)
