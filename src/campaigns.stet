@@ -72,3 +72,27 @@ fn Campaigns.precedence(self, membership: Membership) -> (Int, Int, Str) {
   campaign = @all[membership.campaign]
   (-membership.shared, campaign.phrase_count, campaign.name)
 }
+
+// One row of the report on campaigns.
+pub data Tally { name: Str, letter: Str, responses: Size = 0, with_own_text: Size = 0 }
+
+// Returns the largest campaign first. The last tally has no name, and is for those with no
+// campaign.
+pub fn Campaigns.tallies(self, findings: [Finding]) -> List<Tally> {
+  var tallies = @all.map(campaign => Tally { name: campaign.name, letter: campaign.letter })
+  var rest = Tally { name: "", letter: "" }
+  for finding in findings {
+    edit tally = if finding.membership is some(membership) {
+      tallies[membership.campaign]
+    } else {
+      rest
+    }
+
+    tally.responses += 1
+    if not finding.own.printed().is_empty() { tally.with_own_text += 1 }
+  }
+
+  tallies.sort_by(tally => (-tally.responses, tally.name))
+  tallies.push(rest)
+  tallies
+}

@@ -73,6 +73,7 @@ type Command =
   | responses(store: cli.File, ResponsesOptions)  // list the responses, in the order received
   | add_letter(store: cli.File, name: Text, file: cli.FileOrDash)  // store a campaign's letter
   | remove_letter(store: cli.File, name: Text)  // remove a campaign's letter
+  | campaigns(store: cli.File, ShareOptions)  // count each campaign's responses
   | passages(store: cli.File, ShareOptions)  // list each response's campaign and its own text
   | reindex(store: cli.File, ReindexOptions)  // start a new index, and keep the responses
   | status(store: cli.File)  // print the store's totals
@@ -174,6 +175,11 @@ fn change_letters(folder: Path, change: letters.Change) {
   Console.print(store.change_letters(folder, change).with_noun("letter", "letters"))
 }
 
+fn list_campaigns(folder: Path, options: ShareOptions) {
+  (responses, stored) = store.responses_and_letters_in(folder)
+  reports.print_campaigns(responses, stored, options.share)
+}
+
 fn list_passages(folder: Path, options: ShareOptions) {
   (responses, stored) = store.responses_and_letters_in(folder)
   reports.print_passages(responses, stored, options.share)
@@ -214,6 +220,7 @@ fn run(command: Command) {
     :responses(folder, options) => list_responses(folder.path(), options)
     :add_letter(folder, name, file) => add_letter(folder.path(), name, file.path())
     :remove_letter(folder, name) => change_letters(folder.path(), letters.removal(name))
+    :campaigns(folder, options) => list_campaigns(folder.path(), options)
     :passages(folder, options) => list_passages(folder.path(), options)
     :reindex(folder, options) => reindex(folder.path(), options)
     :status(folder) => Console.print(reports.status(store.open(folder.path()).manifest))

@@ -1,4 +1,5 @@
 // These tests run the real main on a simulated machine.
+import csv
 import server/scenarios {
   CommandResult, check_all_or_nothing, check_concurrent, read_file_bytes, remove_file, run_command,
   write_file,
@@ -402,7 +403,12 @@ const needing_the_index = [
   "add s tuesday.csv", "join s", "pairs s", "groups s", "words s", "status s",
 ]
 
-const needing_the_letters = ["add-letter s Road road.txt", "remove-letter s Library", "passages s"]
+const needing_the_letters = [
+  "add-letter s Road road.txt",
+  "remove-letter s Library",
+  "campaigns s",
+  "passages s",
+]
 
 test "every command refuses damaged responses or a damaged manifest, and changes nothing"
     with scenarios {
@@ -584,6 +590,7 @@ test "a store from an earlier release keeps its responses, and its join resumes"
       """
 
     expect output("passages s").contains("\ncat,,,4,图书馆 2028\n")
+    expect output("campaigns s") == "campaign,responses,with_own_text,letter\n,4,4,\n"
     expect output("add-letter s Road road.txt") == "1 letter\n"
 
     expect output("join s") == "4 joined, 0 waiting, 3 pairs\n"
@@ -695,6 +702,7 @@ test "letters are stored, replaced and removed by their exact names" with scenar
   with_letter(() => {
     expect output("add-letter s library road.txt") == "2 letters\n"
     expect output("add-letter s ' Library ' road.txt") == "2 letters\n"
+    expect output("campaigns s").contains("\nLibrary,1,0,{road}\nlibrary,0,0,{road}\n")
     expect run_command("add-letter s Road -", input: road).stdout == "3 letters\n"
     expect output("remove-letter s 'Road '") == "2 letters\n"
     expect output("remove-letter s Library") == "1 letter\n"
@@ -779,8 +787,87 @@ test "passages cover the responses that are waiting, and get a spreadsheet's mar
 }
 
 test "a share is a whole percentage" with scenarios {
+  report = each("campaigns", "passages")
   share = each("0", "101", "0.5")
   with_letter(() => {
-    expect run_command("passages s --share {share}").exit_code == 2
+    expect run_command("{report} s --share {share}").exit_code == 2
+  })
+}
+
+test "every letter has a row, and so do the responses with none, even if there are none"
+    with scenarios {
+  with_tool(() => {
+    _ = output("init s")
+    expect output("passages s") == "id,campaign,percent,own_words,own_text\n"
+    for name in ["a", "=b", "Z"] { _ = output("add-letter s {name} road.txt") }
+    expect output("campaigns s") == """
+      campaign,responses,with_own_text,letter
+      "'=b","0","0","Build a bypass!"
+      Z,0,0,Build a bypass!
+      a,0,0,Build a bypass!
+      ,0,0,
+
+      """
+  })
+}
+
+test "passages and campaigns mark a text just as responses does" (pieces: List<Piece>)
+    with scenarios {
+  text = "{spelled(pieces)}a b c{spelled(pieces)}".trim().trim_prefix("\u{feff}").trim()
+  with_tool(() => {
+    _ = output("init s")
+    _ = run_command("add s -", input: "id,text\nann,{quoted(text)}\n")
+    marked = csv.rows(output("responses s"), ',')[1][1]
+    expect csv.rows(output("passages s"), ',')[1][4] == marked
+    _ = run_command("add-letter s Letter -", input: "\u{feff}{text}")
+    expect csv.rows(output("campaigns s"), ',')[1][3] == marked
+  })
+}
+
+test "a letter and a postcard share out the responses" with scenarios {
+  postcard = "Please keep our library open."
+  letter = "{postcard} We do not want a van. Children study there every day."
+  file = """
+    id,text
+    R1,"PLEASE keep our
+    library open! We do not want a van.
+
+    Children study there every day"
+    R2,"I am 82. My flat is cold, so cold. {letter}
+    Jo Bloggs"
+    R3,Please keep our library open. We do want a van. Children study there every day.
+    R4,Please keep our library open.
+    R5,"- Open our library, please. Keep it."
+    R6,Please keep our library open. We do not want cuts.
+    R7,
+
+    """
+
+  with_tool(() => {
+    _ = output("init s")
+    expect run_command("add-letter s Postcard -", input: "{postcard}\n")
+      == CommandResult { stdout: "1 letter\n" }
+    write_file("in.csv", file)
+    expect output("add s in.csv") == "7 added, 0 already stored, 7 in all\n"
+    write_file("letter.txt", "\u{feff}{letter}\n")
+    expect output("add-letter s Library letter.txt") == "2 letters\n"
+
+    expect output("passages s") == """
+      id,campaign,percent,own_words,own_text
+      R1,Library,100,0,
+      R2,Library,100,11,"I am 82. My flat is cold, so cold. [...] Jo Bloggs"
+      R3,Library,78,5,We do want a van.
+      R4,Postcard,100,0,
+      R5,,,6,"'- Open our library, please. Keep it."
+      R6,Library,50,5,We do not want cuts.
+      R7,,,0,
+
+      """
+
+    heading = "campaign,responses,with_own_text,letter"
+    expect output("campaigns s --share 80")
+      == "{heading}\nPostcard,3,2,{postcard}\nLibrary,2,1,{letter}\n,2,1,\n"
+    expect output("remove-letter s Postcard") == "1 letter\n"
+    expect output("campaigns s") == "{heading}\nLibrary,4,3,{letter}\n,3,2,\n"
   })
 }

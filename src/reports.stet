@@ -263,3 +263,14 @@ pub fn print_passages(responses: [Response], stored: Letters, share: Percent) {
     }
   })
 }
+
+pub fn print_campaigns(responses: [Response], stored: Letters, share: Percent) {
+  known = Campaigns.new(stored)
+  tallies = known.tallies(known.findings(responses, share))
+  headings: List<Text> = ["campaign", "responses", "with_own_text", "letter"]
+  print_table(headings, quoting: :rest_of_row, fill: print_row => {
+    for tally in tallies {
+      print_row([tally.name, "{tally.responses}", "{tally.with_own_text}", tally.letter])
+    }
+  })
+}
