@@ -4,6 +4,7 @@ import server/scenarios {
   CommandResult, check_all_or_nothing, check_concurrent, read_file_bytes, remove_file, run_command,
   write_file,
 }
+import ./campaign_model { CampaignModel }
 import ./model { Model }
 
 const monday = """
@@ -869,5 +870,63 @@ test "a letter and a postcard share out the responses" with scenarios {
       == "{heading}\nPostcard,3,2,{postcard}\nLibrary,2,1,{letter}\n,2,1,\n"
     expect output("remove-letter s Postcard") == "1 letter\n"
     expect output("campaigns s") == "{heading}\nLibrary,4,3,{letter}\n,3,2,\n"
+  })
+}
+
+// With so few words, most texts share phrases and sentences. No two words can run together.
+table Fragment | spelling: Str {
+  sentence     | "a b c. "
+  retyped      | "A,\nb c?) "
+  longer       | "a b c d。"
+  first_word   | "a "
+  other_words  | "d b "
+  stop         | "."
+  bracket      | ")"
+  line_break   | "\n"
+}
+
+fn written(fragments: [Fragment]) -> Text { fragments.map(each => each.spelling).join("") }
+
+type Errand =
+  | add(List<List<Fragment>>)
+  | add_letter(name: Few, List<Fragment>)
+  | remove_letter(name: Few)
+  | join
+  | reindex
+
+test "after any commands, campaigns and passages are a plain model's" (
+  errands: List<Errand>,
+  share: Percent,
+) with scenarios {
+  with_tool(() => {
+    var expected = CampaignModel {}
+    _ = output("init s")
+    for errand in errands {
+      match errand {
+        :add(responses) => {
+          var file = "id,text\n"
+          for response in responses {
+            file.add("r{expected.responses.size},{quoted(written(response))}\n")
+            expected.responses.push(written(response))
+          }
+
+          expect run_command("add s -", input: file).exit_code == 0
+        }
+        :add_letter(name, letter) => {
+          is_accepted = expected.add_letter("{name}", written(letter))
+          finished = run_command("add-letter s {name} -", input: written(letter))
+          expect finished.exit_code == if is_accepted { 0 } else { 1 }
+        }
+        :remove_letter(name) => {
+          was_stored = expected.letters.swap_remove("{name}") is not none
+          expect run_command("remove-letter s {name}").exit_code == if was_stored { 0 } else { 1 }
+        }
+        :join => _ = output("join s")
+        :reindex => _ = output("reindex s")
+      }
+    }
+
+    expect csv.rows(output("passages s --share {share}"), ',') == expected.passages(share)
+    expect csv.rows(output("campaigns s --share {share}"), ',') == expected.campaigns(share)
   })
 }
