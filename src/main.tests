@@ -930,3 +930,52 @@ test "after any commands, campaigns and passages are a plain model's" (
     expect csv.rows(output("campaigns s --share {share}"), ',') == expected.campaigns(share)
   })
 }
+
+test "whatever fails, a letter is stored or removed whole or not at all" with scenarios {
+  command =
+    each("add-letter s Road road.txt", "add-letter s Library road.txt", "remove-letter s Library")
+  with_letter(() => check_all_or_nothing(command, reads: ["campaigns s", "pairs s"]))
+}
+
+test "so is a store's first letter" with scenarios {
+  with_store(() => check_all_or_nothing("add-letter s Road road.txt", reads: ["campaigns s"]))
+}
+
+test "whatever fails, another command leaves the letters as they were" with scenarios {
+  command = each("add s tuesday.csv", "reindex s")
+  with_letter(() => check_all_or_nothing(command, reads: ["campaigns s", "status s"]))
+}
+
+test "a change to the letters takes its turn with any other command" with scenarios {
+  change = each("add-letter s Library road.txt", "remove-letter s Library")
+  other = each(
+    "add-letter s Road road.txt",
+    "remove-letter s Library",
+    "add s late.csv",
+    "join s",
+    "reindex s",
+    "campaigns s",
+    "passages s",
+  )
+  (first, second) = each((change, other), (other, change))
+  with_letter(() => {
+    write_file("late.csv", "id,text\nfay,Build a bypass\n")
+    _ = output("add s tuesday.csv")
+    check_concurrent(first, second, reads: ["campaigns s", "status s"])
+  })
+}
+
+test "whatever befalls the letters, they're reported as they were stored or not at all" (
+  mishap: Mishap,
+) with scenarios {
+  with_letter(() => {
+    _ = output("add-letter s Road road.txt")
+    sound = output("campaigns s")
+    if inflict(mishap, "s/letters.log") {
+      message = `"s/letters.log" is damaged or missing, so restore the store from a backup`
+      for command in needing_the_letters { expect_refusal(command, message) }
+    } else {
+      expect output("campaigns s") == sound
+    }
+  })
+}
