@@ -1,0 +1,108 @@
+#!/usr/bin/env python3
+"""Runs the built program on 100,000 responses and 50 letters."""
+import collections
+import csv
+import io
+import itertools
+import os
+import random
+import re
+import subprocess
+
+PROGRAM = os.environ["PROGRAM"]
+TOTAL = 100_000
+LETTERS = 50
+CHECKED = 50  # Every 50th response is compared with every letter.
+
+rng = random.Random(1)
+VOCABULARY = [f"w{n}" for n in range(8000)]
+WEIGHTS = list(itertools.accumulate(1 / (n + 1) for n in range(len(VOCABULARY))))
+ENDINGS = [". ", ".\n\n", "! ", '?" ', ".)\u00a0", "。", ", ", "\n"]
+
+
+def write_sentences(count):
+    return [
+        " ".join(rng.choices(VOCABULARY, cum_weights=WEIGHTS, k=rng.randrange(1, 25)))
+        + rng.choice(ENDINGS)
+        for _ in range(count)
+    ]
+
+
+STORIES = write_sentences(20_000)
+
+
+def edited(letter):
+    """Drops up to all of a letter's sentences, and adds some."""
+    kept = list(letter)
+    for _ in range(rng.choice([0, 0, 1, rng.randrange(len(kept))])):
+        del kept[rng.randrange(len(kept))]
+    for _ in range(rng.choice([0, 1, rng.randrange(20)])):
+        kept.insert(rng.randrange(len(kept) + 1), rng.choice(STORIES))
+    return kept
+
+
+def words(text):
+    return tuple(re.findall(r"\w+", text))
+
+
+def phrases(text):
+    found = words(text)
+    return set(zip(found, found[1:], found[2:]))
+
+
+def sentences(text):
+    return re.findall(r""".*?(?:[.!?]["'”’)]*\s+|[。！？]\s*)|.+""", text, re.DOTALL)
+
+
+def expected_row(number):
+    text = responses[number]
+    used = phrases(text)
+    scores = [(len(used & found), len(found), name) for name, found in letter_phrases.items()]
+    carried = [(-shared, size, name) for shared, size, name in scores if 2 * shared >= size]
+    name = percent = ""
+    if carried:
+        lead, size, name = min(carried)
+        percent = str(100 * -lead // size)
+    wording = {words(sentence) for sentence in sentences(letters.get(name, ""))}
+    runs = itertools.groupby(sentences(text), lambda sentence: words(sentence) not in wording)
+    own = " [...] ".join("".join(run).strip() for is_own, run in runs if is_own)
+    return [str(number), name, percent, str(len(words(own))), own]
+
+
+def run(*arguments, stdin=None):
+    return subprocess.run(
+        [PROGRAM, *arguments], input=stdin, stdout=subprocess.PIPE, encoding="utf-8", check=True
+    ).stdout
+
+
+def report(command):
+    return list(csv.reader(io.StringIO(run(command, "store"))))[1:]
+
+
+# Half of the letters are versions of the others, so a response often carries several.
+drafts = [write_sentences(rng.randrange(5, 35)) for _ in range(LETTERS // 2)]
+drafts += [edited(rng.choice(drafts)) for _ in range(LETTERS - len(drafts))]
+letters = {f"Letter {n}": "".join(draft).strip() for n, draft in enumerate(drafts)}
+letter_phrases = {name: phrases(letter) for name, letter in letters.items()}
+responses = ["".join(edited(rng.choice(drafts))) for _ in range(TOTAL)]
+
+run("init", "store")
+file = io.StringIO()
+csv.writer(file).writerows([("id", "text"), *enumerate(responses)])
+run("add", "store", "-", stdin=file.getvalue())
+for name, letter in letters.items():
+    run("add-letter", "store", name, "-", stdin=letter)
+
+passages = report("passages")
+assert [row[0] for row in passages] == [str(n) for n in range(TOTAL)]
+for number in range(0, TOTAL, CHECKED):
+    assert passages[number] == expected_row(number), number
+
+sent = collections.Counter(row[1] for row in passages)
+added_to = collections.Counter(row[1] for row in passages if row[4])
+names = sorted(letters, key=lambda name: (-sent[name], name)) + [""]
+assert 0 < sent[""] < TOTAL // 2
+assert sum(sent[name] for name in names) == TOTAL
+assert report("campaigns") == [
+    [name, str(sent[name]), str(added_to[name]), letters.get(name, "")] for name in names
+]
