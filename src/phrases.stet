@@ -3,12 +3,14 @@ import ./words
 
 pub const word_count = 3
 
-pub type Phrase = List<Text>
+// Its words, with a space between them. That hashes faster than a list of them.
+pub type Phrase = Text
 
 // Returns the different phrases of a text.
 pub fn of(text: Str) -> Set<Phrase> {
   listed = words.in_order(text)
   var found = Set<Phrase>()
-  for end in word_count..listed.size + 1 { found.add(listed[end - word_count..end]) }
+  found.reserve(listed.size)
+  for end in word_count..listed.size + 1 { found.put(listed[end - word_count..end].join(" ")) }
   found
 }
