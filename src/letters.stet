@@ -34,6 +34,16 @@ fn stored_name(name: Str) -> Str {
 }
 
 pub fn apply(edit letters: Letters, change: Change) {
+  // Only the letter of that name changes, and only removing one that isn't there fails.
+  claim fails == (change is :remove(name) and not (old letters).has(name))
+  claim every other: Text {
+    letters.get(other) == match change {
+      :put(name, text) if other == name => some(text)
+      :remove(name) if other == name => none
+      else => (old letters).get(other)
+    }
+  }
+
   match change {
     :put(name, text) => letters[name] = text
     :remove(name) => if letters.swap_remove(name) is none {

@@ -210,6 +210,13 @@ fn run(command: Command) {
     if command is :responses(_, _) | :reindex(_, _) { name == store.responses_name }
   }
 
+  // Nor can it stop a command that uses letters.
+  claim before log.open(_, name, _) {
+    if command is :add_letter(_, _, _) | :remove_letter(_, _) | :campaigns(_, _) | :passages(_, _) {
+      name == store.responses_name or name == store.letters_name
+    }
+  }
+
   match command {
     :init(folder, options) => store.create(folder.path(), options.threshold)
     :add(folder, file, options) => add(folder.path(), file.path(), options)

@@ -128,6 +128,10 @@ fn read_responses(responses_log: log.Reader, state: Manifest) -> List<Response> 
 
 // Returns both as they were at one commit, and doesn't open the index either.
 pub fn responses_and_letters_in(path: Path) -> (List<Response>, Letters) {
+  claim if succeeds {
+    last manifest.load returned found and result.0.size == found.received
+  }
+
   folder = folder_to_read(path)
   state = load_manifest(folder)
   responses = read_responses(log.open(folder, responses_name, state.responses), state)
@@ -247,12 +251,13 @@ fn finish_last_change(folder: io.Folder, state: Manifest) {
 // Stores all of these responses or none.
 pub fn Writer.add_responses(edit self, added: List<Response>) {
   // Nothing is committed but one record of just these responses, after those that were there. The
-  // total grows by their number, and the index stays as it was.
+  // total grows by their number, and the index and the letters stay as they were.
   spec was = old @manifest
   claim before manifest.save(folder, next) {
     folder == old @folder
       and next.received == was.received + added.size
       and next.index == was.index
+      and next.letters == was.letters
       and any log.append<List<Response>>(_, name, from, record) returned extent {
         name == responses_name
           and from == was.responses
@@ -283,6 +288,7 @@ pub fn Writer.commit_batch(edit self, batch: Indexed, matches: List<List<Match>>
   claim before manifest.save(folder, saved) {
     folder == old @folder
       and has_same_responses(saved, earlier)
+      and saved.letters == earlier.letters
       and saved.index.generation == earlier.index.generation
       and saved.index.threshold == earlier.index.threshold
       and saved.index.joined == earlier.index.joined + batch.sets.size
@@ -334,6 +340,33 @@ pub fn Writer.commit_batch(edit self, batch: Indexed, matches: List<List<Match>>
 
 // Returns how many letters there now are. It never reads the index, which may be damaged.
 pub fn change_letters(path: Path, change: Change) -> Size {
+  // Nothing is committed but this change, after the others. The responses, their total and the
+  // index stay as they were.
+  claim before manifest.save(folder, saved) {
+    last manifest.load(folder) returned was
+      and saved == Manifest { ..was, letters: saved.letters }
+      and any log.append<Change>(_, _, _, record) returned extent {
+        record == change and extent == saved.letters
+      }
+  }
+
+  // It writes only to the letters' log, and only once the store and the change have been checked.
+  claim before log.append(folder, name, from, _) {
+    last manifest.load(folder) returned was
+      and name == letters_name
+      and from == was.letters
+      and has_checked_responses(folder, was)
+      and log.open(folder, letters_name, was.letters) returned _
+      and last letters.apply(_, change) returned _
+  }
+
+  claim before io.Folder.remove(folder, name, _) {
+    last manifest.load(folder) returned was and is_index_log(name, was.index.generation - 1)
+  }
+
+  // It succeeds only once the change is committed.
+  claim if succeeds { manifest.save returned _ }
+
   folder = folder_to_edit(path)
   _lock = folder.lock()
   state = load_manifest(folder)
@@ -350,11 +383,13 @@ pub fn change_letters(path: Path, change: Change) -> Size {
 // Ends the index's life, and starts an empty one. It's the only way to a new order or threshold.
 // It never reads the old index, so it also repairs one that's damaged.
 pub fn replace_index(path: Path, threshold: Percent?) -> Manifest {
-  // It changes nothing unless the responses are sound, and leaves them as they were.
+  // It changes nothing unless the responses are sound, and leaves them and the letters as they
+  // were.
   claim before manifest.save(folder, saved) {
     last manifest.load(folder) returned was
       and has_checked_responses(folder, was)
       and has_same_responses(saved, was)
+      and saved.letters == was.letters
   }
 
   // Nothing that was found under the old order or threshold is carried over.
