@@ -12,6 +12,42 @@ pub type Campaigns {
   pub readonly all: List<Campaign>,
   users: Map<Phrase, List<Size>>,  // the campaigns whose letters have each phrase
 }
+  claim every campaign in @all { campaign.phrase_count == phrases.list(campaign.letter).size }
+  claim every phrase: Phrase { lists_users(@users.get(phrase) else [], phrase, @all) }
+
+spec fn is_user(all: [Campaign], at: Int, phrase: Phrase) -> Bool {
+  0 <= at < all.size and phrases.list(all[at].letter).has(phrase)
+}
+
+spec fn lists_users(users: [Size], phrase: Phrase, all: [Campaign]) -> Bool {
+  every at: Size { users.count_of(at) == Int(is_user(all, at, phrase)) }
+}
+
+spec fn carries(text: Str, campaign: Campaign, share: Int) -> Bool {
+  shared = phrases.in_both(text, campaign.letter)
+  shared > 0 and 100 * shared >= share * phrases.list(campaign.letter).size
+}
+
+spec fn beats(text: Str, a: Campaign, b: Campaign) -> Bool {
+  (a_shared, b_shared) = (phrases.in_both(text, a.letter), phrases.in_both(text, b.letter))
+  (a_size, b_size) = (phrases.list(a.letter).size, phrases.list(b.letter).size)
+  if a_shared != b_shared { return a_shared > b_shared }
+  if a_size != b_size { a_size < b_size } else { a.name < b.name }
+}
+
+// It's what comparing the text with every letter would give.
+spec fn is_right(found: Membership?, text: Str, all: [Campaign], share: Int) -> Bool {
+  if found is not some(membership) {
+    return every each in all { not carries(text, each, share) }
+  }
+
+  chosen = all.get(membership.campaign) else return false
+  carries(text, chosen, share)
+    and membership.shared == phrases.in_both(text, chosen.letter)
+    and every other in all {
+      not (carries(text, other, share) and beats(text, other, chosen))
+    }
+}
 
 // A response belongs to `all[campaign]`, and has `shared` of its letter's phrases.
 pub data Membership { campaign: Size, shared: Size }
@@ -19,10 +55,32 @@ pub data Membership { campaign: Size, shared: Size }
 pub data Finding { membership: Membership?, own: OwnText }
 
 pub fn Campaigns.new(stored: Letters) -> Campaigns {
+  claim result.all.size == stored.size
+  claim every at, campaign in result.all {
+    campaign.name == stored.key_at(at) and campaign.letter == stored.value_at(at)
+  }
+
   var all = List<Campaign>(), users = Map<Phrase, List<Size>>()
   for name, letter in stored {
+    invariant every each: Phrase { lists_users(users.get(each) else [], each, all) }
+
     found = phrases.of(letter)
-    for phrase in found { users.get_or_insert(phrase, []).push(all.size) }
+    for phrase in found {
+      invariant every each: Phrase {
+        every at: Size {
+          (users.get(each) else []).count_of(at) == Int(
+            if at == all.size {
+              found.has(each) and not _rest.has(each)
+            } else {
+              is_user(all, at, each)
+            }
+          )
+        }
+      }
+
+      users.get_or_insert(phrase, []).push(all.size)
+    }
+
     all.push(Campaign {
       name,
       letter,
@@ -36,6 +94,11 @@ pub fn Campaigns.new(stored: Letters) -> Campaigns {
 
 // Both reports start from this, so that they agree.
 pub fn Campaigns.findings(self, responses: [Response], share: Percent) -> List<Finding> {
+  claim result.size == responses.size
+  claim every at, finding in result {
+    is_right(finding.membership, responses[at].text, @all, share)
+  }
+
   parallel.filled_by(responses.size, at => @examine(responses[at].text, share))
 }
 
@@ -47,6 +110,17 @@ fn Campaigns.examine(self, text: Str, share: Percent) -> Finding {
 
 // Returns none if the text has less than `share` of every letter.
 pub fn Campaigns.find(self, text: Str, share: Percent) -> Membership? {
+  claim is_right(result, text, @all, share)
+
+  // An untouched copy is never left out, and no one is put down to a letter that they didn't quote.
+  claim every campaign in @all {
+    if campaign.letter == text and campaign.phrase_count > 0 { result is not none }
+  }
+
+  claim if result is some(found) {
+    any phrase in phrases.list(text) { is_user(@all, found.campaign, phrase) }
+  }
+
   var best: Membership? = none
   for at, shared in @shared_with_each(text) {
     if shared == 0 or 100 * shared < share * @all[at].phrase_count { continue }
@@ -58,10 +132,25 @@ pub fn Campaigns.find(self, text: Str, share: Percent) -> Membership? {
 }
 
 fn Campaigns.shared_with_each(self, text: Str) -> List<Size> {
+  claim result.size == @all.size
+  claim every at, shared in result { shared == phrases.in_both(text, @all[at].letter) }
+
   var shared = List.filled(@all.size, Size(0))
-  for phrase in phrases.of(text) {
+  found = phrases.of(text).into_list()
+  for done, phrase in found {
+    invariant shared.size == @all.size
+    invariant every at, count in shared {
+      count == found[..done].count(each => is_user(@all, at, each))
+    }
+
     users = @users.get(phrase) else continue
-    for user in users { shared[user] += 1 }
+    spec before = shared
+    for seen, user in users {
+      invariant shared.size == @all.size
+      invariant every at, count in shared { count == before[at] + users[..seen].count_of(at) }
+
+      shared[user] += 1
+    }
   }
 
   shared
@@ -76,12 +165,46 @@ fn Campaigns.precedence(self, membership: Membership) -> (Int, Int, Str) {
 // One row of the report on campaigns.
 pub data Tally { name: Str, letter: Str, responses: Size = 0, with_own_text: Size = 0 }
 
+spec fn is_in(finding: Finding, campaign: Int?) -> Bool {
+  if finding.membership is some(membership) {
+    campaign == membership.campaign
+  } else {
+    campaign is none
+  }
+}
+
+spec fn counts(tally: Tally, findings: [Finding], campaign: Int?) -> Bool {
+  tally.responses == findings.count(finding => is_in(finding, campaign))
+}
+
 // Returns the largest campaign first. The last tally has no name, and is for those with no
 // campaign.
 pub fn Campaigns.tallies(self, findings: [Finding]) -> List<Tally> {
+  // Every response is counted once, in its own campaign's row or else in the last.
+  claim result.size == @all.size + 1
+  claim result.sum(tally => tally.responses) == findings.size
+  claim every at, campaign in @all {
+    any tally in result[..@all.size] {
+      tally.name == campaign.name
+        and tally.letter == campaign.letter
+        and counts(tally, findings, at)
+    }
+  }
+
+  claim result[@all.size].name == "" and counts(result[@all.size], findings, none)
+
   var tallies = @all.map(campaign => Tally { name: campaign.name, letter: campaign.letter })
   var rest = Tally { name: "", letter: "" }
-  for finding in findings {
+  for done, finding in findings {
+    invariant tallies.size == @all.size and rest.name == ""
+    invariant tallies.sum(each => each.responses) + rest.responses == done
+    invariant counts(rest, findings[..done], none)
+    invariant every at, each in tallies {
+      each.name == @all[at].name
+        and each.letter == @all[at].letter
+        and counts(each, findings[..done], at)
+    }
+
     edit tally = if finding.membership is some(membership) {
       tallies[membership.campaign]
     } else {
