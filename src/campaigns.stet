@@ -4,7 +4,9 @@ import ./intake { Response }
 import ./letters { Letters }
 import ./own_text { OwnText, Wording }
 import ./phrases { Phrase }
+import ./sentences
 import ./similarity { Percent }
+import ./words
 
 pub data Campaign { name: Text, letter: Text, phrase_count: Size, wording: Wording }
 
@@ -13,6 +15,7 @@ pub type Campaigns {
   users: Map<Phrase, List<Size>>,  // the campaigns whose letters have each phrase
 }
   claim every campaign in @all { campaign.phrase_count == phrases.list(campaign.letter).size }
+  claim every campaign in @all { own_text.is_wording_of(campaign.wording, campaign.letter) }
   claim every phrase: Phrase { lists_users(@users.get(phrase) else [], phrase, @all) }
 
 spec fn is_user(all: [Campaign], at: Int, phrase: Phrase) -> Bool {
@@ -92,12 +95,27 @@ pub fn Campaigns.new(stored: Letters) -> Campaigns {
   Campaigns { all, users }
 }
 
+// Each sentence is in a passage, or else is word for word one of the campaign letter's.
+spec fn hides_nothing(finding: Finding, text: Str, all: [Campaign]) -> Bool {
+  every sentence in sentences.of(text) {
+    finding.own.passages.flat_map(passage => passage).has(sentence)
+      or (finding.membership is some(membership)
+        and all.get(membership.campaign) is some(campaign)
+        and any each in sentences.of(campaign.letter) {
+          words.in_order(each) == words.in_order(sentence)
+        })
+  }
+}
+
 // Both reports start from this, so that they agree.
 pub fn Campaigns.findings(self, responses: [Response], share: Percent) -> List<Finding> {
   claim result.size == responses.size
   claim every at, finding in result {
     is_right(finding.membership, responses[at].text, @all, share)
   }
+
+  // Nothing that a writer added is hidden.
+  claim every at, finding in result { hides_nothing(finding, responses[at].text, @all) }
 
   parallel.filled_by(responses.size, at => @examine(responses[at].text, share))
 }
@@ -175,6 +193,8 @@ spec fn is_in(finding: Finding, campaign: Int?) -> Bool {
 
 spec fn counts(tally: Tally, findings: [Finding], campaign: Int?) -> Bool {
   tally.responses == findings.count(finding => is_in(finding, campaign))
+    and tally.with_own_text
+      == findings.count(finding => is_in(finding, campaign) and finding.own.printed() != "")
 }
 
 // Returns the largest campaign first. The last tally has no name, and is for those with no

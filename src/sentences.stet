@@ -18,8 +18,14 @@ fn after(progress: Progress, c: Char) -> Progress {
 
 // Cuts a text into its sentences, each with the white space that follows it.
 pub fn of(text: Str) -> List<Str> {
+  // No part of the text is lost, changed or repeated.
+  claim result.flat_map(sentence => sentence.bytes) == text.bytes
+
   var found = List<Str>(), start = 0, progress = Progress.running
   for (at, c) in unicode.char_indices(text) {
+    invariant 0 <= start <= text.size
+      and found.flat_map(sentence => sentence.bytes) == text.bytes[..start]
+
     if progress is :ended and not c.is_space() {
       found.push(text[start..at])
       start = at
