@@ -1,4 +1,6 @@
 // Finds the campaign that a response belongs to, by the phrases that it shares with each letter.
+part proofs/campaigns
+
 import parallel
 import ./intake { Response }
 import ./letters { Letters }
@@ -17,40 +19,6 @@ pub type Campaigns {
   claim every campaign in @all { campaign.phrase_count == phrases.list(campaign.letter).size }
   claim every campaign in @all { own_text.is_wording_of(campaign.wording, campaign.letter) }
   claim every phrase: Phrase { lists_users(@users.get(phrase) else [], phrase, @all) }
-
-spec fn is_user(all: [Campaign], at: Int, phrase: Phrase) -> Bool {
-  0 <= at < all.size and phrases.list(all[at].letter).has(phrase)
-}
-
-spec fn lists_users(users: [Size], phrase: Phrase, all: [Campaign]) -> Bool {
-  every at: Size { users.count_of(at) == Int(is_user(all, at, phrase)) }
-}
-
-spec fn carries(text: Str, campaign: Campaign, share: Int) -> Bool {
-  shared = phrases.in_both(text, campaign.letter)
-  shared > 0 and 100 * shared >= share * phrases.list(campaign.letter).size
-}
-
-spec fn beats(text: Str, a: Campaign, b: Campaign) -> Bool {
-  (a_shared, b_shared) = (phrases.in_both(text, a.letter), phrases.in_both(text, b.letter))
-  (a_size, b_size) = (phrases.list(a.letter).size, phrases.list(b.letter).size)
-  if a_shared != b_shared { return a_shared > b_shared }
-  if a_size != b_size { a_size < b_size } else { a.name < b.name }
-}
-
-// It's what comparing the text with every letter would give.
-spec fn is_right(found: Membership?, text: Str, all: [Campaign], share: Int) -> Bool {
-  if found is not some(membership) {
-    return every each in all { not carries(text, each, share) }
-  }
-
-  chosen = all.get(membership.campaign) else return false
-  carries(text, chosen, share)
-    and membership.shared == phrases.in_both(text, chosen.letter)
-    and every other in all {
-      not (carries(text, other, share) and beats(text, other, chosen))
-    }
-}
 
 // A response belongs to `all[campaign]`, and has `shared` of its letter's phrases.
 pub data Membership { campaign: Size, shared: Size }
@@ -93,18 +61,6 @@ pub fn Campaigns.new(stored: Letters) -> Campaigns {
   }
 
   Campaigns { all, users }
-}
-
-// Each sentence is in a passage, or else is word for word one of the campaign letter's.
-spec fn hides_nothing(finding: Finding, text: Str, all: [Campaign]) -> Bool {
-  every sentence in sentences.of(text) {
-    finding.own.passages.flat_map(passage => passage).has(sentence)
-      or (finding.membership is some(membership)
-        and all.get(membership.campaign) is some(campaign)
-        and any each in sentences.of(campaign.letter) {
-          words.in_order(each) == words.in_order(sentence)
-        })
-  }
 }
 
 // Both reports start from this, so that they agree.
@@ -183,20 +139,6 @@ fn Campaigns.precedence(self, membership: Membership) -> (Int, Int, Str) {
 // One row of the report on campaigns.
 pub data Tally { name: Str, letter: Str, responses: Size = 0, with_own_text: Size = 0 }
 
-spec fn is_in(finding: Finding, campaign: Int?) -> Bool {
-  if finding.membership is some(membership) {
-    campaign == membership.campaign
-  } else {
-    campaign is none
-  }
-}
-
-spec fn counts(tally: Tally, findings: [Finding], campaign: Int?) -> Bool {
-  tally.responses == findings.count(finding => is_in(finding, campaign))
-    and tally.with_own_text
-      == findings.count(finding => is_in(finding, campaign) and finding.own.printed() != "")
-}
-
 // Returns the largest campaign first. The last tally has no name, and is for those with no
 // campaign.
 pub fn Campaigns.tallies(self, findings: [Finding]) -> List<Tally> {
@@ -216,7 +158,6 @@ pub fn Campaigns.tallies(self, findings: [Finding]) -> List<Tally> {
   var tallies = @all.map(campaign => Tally { name: campaign.name, letter: campaign.letter })
   var rest = Tally { name: "", letter: "" }
   for done, finding in findings {
-    invariant tallies.size == @all.size and rest.name == ""
     invariant tallies.sum(each => each.responses) + rest.responses == done
     invariant counts(rest, findings[..done], none)
     invariant every at, each in tallies {

@@ -23,9 +23,6 @@ pub fn of(text: Str) -> List<Str> {
 
   var found = List<Str>(), start = 0, progress = Progress.running
   for (at, c) in unicode.char_indices(text) {
-    invariant 0 <= start <= text.size
-      and found.flat_map(sentence => sentence.bytes) == text.bytes[..start]
-
     if progress is :ended and not c.is_space() {
       found.push(text[start..at])
       start = at
