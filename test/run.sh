@@ -32,5 +32,13 @@ grep -qx '2 added, 0 already stored, 2 in all' out
 expect_exit 0 reindex new/store
 expect_exit 0 join new/store
 
+printf 'No new road.\n' > letter.txt
+expect_exit 0 add-letter new/store Road letter.txt
+expect_exit 0 passages new/store
+printf 'id,campaign,percent,own_words,own_text\na,Road,100,0,\nb,Road,100,4,"No new road, ever"\n' |
+  diff - out
+expect_exit 0 remove-letter new/store Road
+expect_exit 1 remove-letter new/store Road
+
 expect_exit 1 add new/store missing.csv
 expect_exit 2 join new/store --batch-size 0
