@@ -1,12 +1,7 @@
 # Notes
 
 ## Open questions
-1. Should a sentence with no words always be printed? Sentences are compared by their words alone,
-   as the ticket says. So if a letter has a sentence with none, such as the middle of `. . .`, a
-   writer's closing `👎` counts as the letter's, and isn't printed. Nor is a sign that's added to
-   one of the letter's sentences.
-2. Should a closing quote or bracket after `。`, `！` or `？` stay with its sentence? The ticket only
-   says so for `.`, `!` and `?`, so it starts the next one.
+None.
 
 ## Rules that must always hold
 1. The pairs are exactly those that comparing every response with every other would find. None is
@@ -33,9 +28,13 @@
     print.
 13. A letter that was stored stays until it's replaced or removed, through a `reindex`, a kill or two
     commands at once. Damaged letters are never used.
+14. Trying a threshold in a report never changes the store, or what any later command prints.
+15. Giving a report the store's own threshold prints just what leaving the option out does.
 
 ## Other rules
 - A pair that's exactly on the threshold counts, so 100% finds responses with the same words.
+- A report's `--threshold` may be above or below the store's. Either way, it prints what it would
+  after a `reindex` to that figure and a `join`.
 - Overlap is the words that two responses share, out of all the words that either uses (Jaccard).
   So a campaign letter with a long personal story added isn't a copy.
 - A word is distinctive relative to the response's group: no other member uses it, or at most half
@@ -76,6 +75,8 @@
 - White space, around a letter or a passage or after a sentence, is Unicode's. That includes a
   no-break space, but not a zero-width one.
 - Any number of closing quotes and brackets may come between a `.`, `!` or `?` and the white space.
+- Sentences are compared by their words alone, even those that have none. So if a letter has one with
+  none, such as the middle of `. . .`, a writer's closing `👎` counts as the letter's.
 - A response of nothing but white space has no own text. One of only signs, such as `👍`, has.
 - Damaged letters stop only the four commands that use letters, and a damaged index stops none of
   those.
