@@ -67,7 +67,7 @@ type Command =
   | init(store: cli.File, InitOptions)  // make a store in a new or empty folder
   | add(store: cli.File, file: cli.FileOrDash, AddOptions)  // store the responses in a CSV file
   | join(store: cli.File, JoinOptions)  // find the pairs, starting where the last join stopped
-  | pairs(store: cli.File)  // list the pairs
+  | pairs(store: cli.File, ReportOptions)  // list the pairs
   | groups(store: cli.File)  // list each response's group
   | words(store: cli.File, WordsOptions)  // list each response's distinctive words
   | responses(store: cli.File, ResponsesOptions)  // list the responses, in the order received
@@ -92,6 +92,10 @@ data JoinOptions {
   max_batches: joining.Count?,      // stop after this many batches
 }
 
+data ReportOptions {
+  threshold: Percent?,  // a threshold to try, in place of the store's
+}
+
 data WordsOptions {
   top: Size = 10,  // how many words to list for each response
 }
@@ -112,6 +116,8 @@ Command is cli.Cli
 InitOptions is cli.Cli { threshold as "--threshold PERCENT" }
 
 ReindexOptions is cli.Cli { threshold as "--threshold PERCENT" }
+
+ReportOptions is cli.Cli { threshold as "--threshold PERCENT" }
 
 ShareOptions is cli.Cli { share as "--share PERCENT" }
 
@@ -221,7 +227,7 @@ fn run(command: Command) {
     :init(folder, options) => store.create(folder.path(), options.threshold)
     :add(folder, file, options) => add(folder.path(), file.path(), options)
     :join(folder, options) => join(folder.path(), options)
-    :pairs(folder) => reports.print_pairs(store.open(folder.path()))
+    :pairs(folder, options) => reports.print_pairs(store.open(folder.path()), options.threshold)
     :groups(folder) => reports.print_groups(store.open(folder.path()))
     :words(folder, options) => reports.print_words(store.open(folder.path()), options.top)
     :responses(folder, options) => list_responses(folder.path(), options)

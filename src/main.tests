@@ -66,9 +66,10 @@ test "a store keeps its threshold" with scenarios {
 }
 
 test "a threshold is a whole percentage" with scenarios {
-  threshold = each("0", "101", "0.8")
+  command = each("init", "pairs")
+  threshold = each("0", "101", "0.8", "-1", "80%", "")
   with_tool(() => {
-    expect run_command("init s --threshold {threshold}").exit_code == 2
+    expect run_command("{command} s --threshold {threshold}").exit_code == 2
   })
 }
 
@@ -339,8 +340,11 @@ type Few = Int where 1 <= it <= 3
 
 type Step = add(List<List<Word>>) | join(batch_size: Few, max_batches: Few) | reindex(Percent)
 
-test "after any commands, the reports are a plain model's" (percent: Percent, steps: List<Step>)
-    with scenarios {
+test "after any commands, the reports are a plain model's" (
+  percent: Percent,
+  steps: List<Step>,
+  tried: Percent,
+) with scenarios {
   with_tool(() => {
     var expected = Model { percent }
     _ = output("init s --threshold {percent}")
@@ -366,6 +370,9 @@ test "after any commands, the reports are a plain model's" (percent: Percent, st
     }
 
     _ = output("join s")
+    trial = Model { ..expected, percent: tried }
+    expect output("pairs s --threshold {tried}") == trial.pairs_report()
+
     expect output("pairs s") == expected.pairs_report()
     expect output("groups s") == expected.groups_report()
     expect output("words s") == expected.words_report()
@@ -400,9 +407,13 @@ fn spoil(file: Str, damage: Damage) {
 
 const store_files = ["s/manifest", "s/responses.log", "s/words-1.log", "s/pairs-1.log"]
 
-const needing_the_index = [
-  "add s tuesday.csv", "join s", "pairs s", "groups s", "words s", "status s",
-]
+// These try a figure below the store's, its own, and one above it.
+const trials: List<Text> = ["pairs"].flat_map(report => {
+  [1, 80, 100].map(threshold => "{report} s --threshold {threshold}")
+})
+
+const needing_the_index: List<Text> =
+  trials + ["add s tuesday.csv", "join s", "pairs s", "groups s", "words s", "status s"]
 
 const needing_the_letters = [
   "add-letter s Road road.txt",
@@ -614,6 +625,7 @@ test "an index that split its texts differently is refused until it's made again
     for (name, contents) in outdated_store { write_file("s/{name}", contents) }
     message = "the index doesn't match how this version splits words, so run `akin reindex`"
     for command in ["join", "pairs", "groups", "words"] { expect_refusal("{command} s", message) }
+    for command in trials { expect_refusal(command, message) }
 
     write_file("copy.csv", "id,text\nbob,Dit is ŉ slegte plan\n")
     _ = output("add s copy.csv")
@@ -977,5 +989,71 @@ test "whatever befalls the letters, they're reported as they were stored or not 
     } else {
       expect output("campaigns s") == sound
     }
+  })
+}
+
+test "a report can try another threshold" with scenarios {
+  file = """
+    id,text
+    R1,Please keep our town library open on Sundays for families and pensioners.
+    R2,Close the library and repair the roads.
+    R3,Please keep our town library open on Sundays for families.
+    R4,Please keep our library open on Sundays for families.
+    R5,PLEASE KEEP OUR TOWN LIBRARY OPEN ON SUNDAYS FOR FAMILIES!
+
+    """
+
+  with_tool(() => {
+    expect output("init s") == ""
+    write_file("in.csv", file)
+    expect output("add s in.csv") == "5 added, 0 already stored, 5 in all\n"
+    expect output("join s") == "5 joined, 0 waiting, 5 pairs\n"
+
+    heading = "earlier,later,shared,combined,percent\n"
+    expect output("pairs s --threshold 90")
+      == heading + "R3,R4,9,10,90\nR3,R5,10,10,100\nR4,R5,9,10,90\n"
+    expect output("pairs s --threshold 75").contains("\nR1,R3,10,12,83\nR1,R4,9,12,75\nR3,R4,")
+
+    for command in ["pairs s --threshold 76", "pairs s"] {
+      expect output(command)
+        == heading
+          + "R1,R3,10,12,83\nR3,R4,9,10,90\nR1,R5,10,12,83\nR3,R5,10,10,100\nR4,R5,9,10,90\n"
+    }
+  })
+}
+
+test "trying a threshold changes no file, and the store's own changes no report" with scenarios {
+  threshold = each(1, 66, 81, 82, 100)
+  with_tool(() => {
+    _ = output("init s --threshold {threshold}")
+    for command in ["add s monday.csv", "add s tuesday.csv", "join s"] { _ = output(command) }
+    before = files_of_store()
+    for command in trials { _ = output(command) }
+    expect files_of_store() == before
+
+    for report in ["pairs"] {
+      expect output("{report} s --threshold {threshold}") == output("{report} s")
+    }
+  })
+}
+
+test "no threshold can be tried while responses are waiting" with scenarios {
+  with_store(() => {
+    _ = output("join s")
+    _ = output("add s tuesday.csv")
+    for command in trials {
+      expect_refusal(command, "only 3 of 5 responses are joined, so run `akin join` first")
+    }
+  })
+}
+
+test "a trial sees the store as it was before another command, or after it" (
+  other: Concurrent,
+  tried: Percent,
+) with scenarios {
+  with_store(() => {
+    write_file("late.csv", "id,text\nfay,Build a bypass\n")
+    _ = output("join s")
+    check_concurrent("pairs s --threshold {tried}", other.arguments, reads: ["status s", "pairs s"])
   })
 }

@@ -7,12 +7,14 @@ import io
 import ./campaigns { Campaigns }
 import ./distinctive
 import ./groups { Grouping }
+import ./index { Match }
 import ./intake { Response }
 import ./letters { Letters }
 import ./manifest { Manifest }
 import ./recheck
-import ./similarity { Percent }
+import ./similarity { Percent, WordSet }
 import ./store { PairBatch, PairCursor, Snapshot }
+import ./sweep { Sweep }
 
 pub fn status(state: Manifest) -> Text {
   """
@@ -93,7 +95,34 @@ fn check_joined(state: Manifest) {
 
 spec fn is_unfinished(state: Manifest) -> Bool { state.index.joined < state.received }
 
-pub fn print_pairs(snapshot: Snapshot) {
+// A sweep doesn't use the stored pairs, but a report still refuses a store whose pairs are damaged.
+fn check_stored_pairs(snapshot: Snapshot) {
+  snapshot.each_pair((_, _) => {})
+}
+
+// Passes on each pair that meets the threshold, whatever the store's is.
+fn each_pair<E>(
+  snapshot: Snapshot,
+  sets: [WordSet],
+  threshold: Percent,
+  visit: fn(Size, Match) fails E,
+) {
+  if threshold < snapshot.manifest.index.threshold {
+    check_stored_pairs(snapshot)
+    Sweep.new(threshold, sets).each_pair(visit)
+    return
+  }
+
+  snapshot.each_pair((later, found) => {
+    if still_meets(threshold, sets, later, found) { visit(later, found) }
+  })
+}
+
+fn still_meets(threshold: Percent, sets: [WordSet], later: Size, found: Match) -> Bool {
+  similarity.meets(threshold, found.shared, sets[later].ranks.size, sets[found.earlier].ranks.size)
+}
+
+pub fn print_pairs(snapshot: Snapshot, tried: Percent?) {
   claim if is_unfinished(snapshot.manifest) { fails and print_table never called }
   claim before print_table(_, _) { store.has_read_a_right_index() }
 
@@ -101,9 +130,10 @@ pub fn print_pairs(snapshot: Snapshot) {
   responses = snapshot.responses()
   indexed = snapshot.indexed()
   _ = recheck.index(responses, indexed)
+  threshold = tried else snapshot.manifest.index.threshold
   sizes = indexed.sets.map(set => set.ranks.size)
   print_table(["earlier", "later", "shared", "combined", "percent"], print_row => {
-    snapshot.each_pair((later, found) => {
+    each_pair(snapshot, indexed.sets, threshold, (later, found) => {
       shared = Int(found.shared)
       combined = sizes[found.earlier] + sizes[later] - shared
       print_row([

@@ -32,6 +32,12 @@ pub spec fn is_pair(threshold: Int, a: [Rank], b: [Rank]) -> Bool {
   is_enough(threshold, shared_words(a, b), a.size, b.size)
 }
 
+pub fn meets(threshold: Percent, shared: Size, a_size: Size, b_size: Size) -> Bool {
+  claim result == is_enough(threshold, shared, a_size, b_size)
+
+  shared > 0 and (100 + threshold) * shared >= threshold * (a_size + b_size)
+}
+
 // Returns the fewest words that two sets of these sizes have to share to be a pair.
 pub fn min_shared(threshold: Percent, a_size: Size, b_size: Size) -> Int {
   claim every shared: Int {

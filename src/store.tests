@@ -1,6 +1,7 @@
 import file_details
 import system { FakeDisk }
 import ./joining
+import ./reports
 
 with Fs, Disk, FileInfo, FileControl = FakeDisk.new()
 
@@ -50,6 +51,16 @@ test "so is one that's at odds with the number of words or pairs" {
   expect refusal(snapshot => _ = snapshot.indexed()) == "words should be 5, but its log has 4"
   expect refusal(snapshot => snapshot.each_pair((_, _) => {}))
     == "pairs should be 0, but its log has 1"
+}
+
+test "a report refuses the wrong number of pairs, whatever threshold it tries" {
+  var state = joined_store()
+  state.index.pair_count += 1
+  manifest.save(io.Folder.open_to_edit("s"), state)
+
+  tried: Percent = each(1, 80, 100)
+  problem = "pairs should be 2, but its log has 1"
+  expect refusal(snapshot => reports.print_pairs(snapshot, tried)) == problem
 }
 
 test "a join leaves alone a store that takes its store's name" {
