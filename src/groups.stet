@@ -34,6 +34,9 @@ pub fn Grouping.link(edit self, first: Size, second: Size) {
   _ = @sets.union(first, second)
 }
 
+// Returns the first member of a response's group.
+pub fn Grouping.earliest_with(edit self, response: Size) -> Size { @sets.find(response) }
+
 // Returns the largest group first. Ties, and each group's members, are in the order received.
 pub fn Grouping.groups(self) -> List<List<Size>> {
   // No response is left out, and the groups have no room for one to be counted twice.

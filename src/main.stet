@@ -68,7 +68,7 @@ type Command =
   | add(store: cli.File, file: cli.FileOrDash, AddOptions)  // store the responses in a CSV file
   | join(store: cli.File, JoinOptions)  // find the pairs, starting where the last join stopped
   | pairs(store: cli.File, ReportOptions)  // list the pairs
-  | groups(store: cli.File)  // list each response's group
+  | groups(store: cli.File, ReportOptions)  // list each response's group
   | words(store: cli.File, WordsOptions)  // list each response's distinctive words
   | responses(store: cli.File, ResponsesOptions)  // list the responses, in the order received
   | add_letter(store: cli.File, name: Text, file: cli.FileOrDash)  // store a campaign's letter
@@ -97,7 +97,8 @@ data ReportOptions {
 }
 
 data WordsOptions {
-  top: Size = 10,  // how many words to list for each response
+  top: Size = 10,       // how many words to list for each response
+  threshold: Percent?,  // a threshold to try, in place of the store's
 }
 
 data ResponsesOptions {
@@ -118,6 +119,8 @@ InitOptions is cli.Cli { threshold as "--threshold PERCENT" }
 ReindexOptions is cli.Cli { threshold as "--threshold PERCENT" }
 
 ReportOptions is cli.Cli { threshold as "--threshold PERCENT" }
+
+WordsOptions is cli.Cli { threshold as "--threshold PERCENT" }
 
 ShareOptions is cli.Cli { share as "--share PERCENT" }
 
@@ -228,8 +231,10 @@ fn run(command: Command) {
     :add(folder, file, options) => add(folder.path(), file.path(), options)
     :join(folder, options) => join(folder.path(), options)
     :pairs(folder, options) => reports.print_pairs(store.open(folder.path()), options.threshold)
-    :groups(folder) => reports.print_groups(store.open(folder.path()))
-    :words(folder, options) => reports.print_words(store.open(folder.path()), options.top)
+    :groups(folder, options) => reports.print_groups(store.open(folder.path()), options.threshold)
+    :words(folder, options) => {
+      reports.print_words(store.open(folder.path()), options.top, options.threshold)
+    }
     :responses(folder, options) => list_responses(folder.path(), options)
     :add_letter(folder, name, file) => add_letter(folder.path(), name, file.path())
     :remove_letter(folder, name) => change_letters(folder.path(), letters.removal(name))

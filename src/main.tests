@@ -66,7 +66,7 @@ test "a store keeps its threshold" with scenarios {
 }
 
 test "a threshold is a whole percentage" with scenarios {
-  command = each("init", "pairs")
+  command = each("init", "pairs", "groups", "words")
   threshold = each("0", "101", "0.8", "-1", "80%", "")
   with_tool(() => {
     expect run_command("{command} s --threshold {threshold}").exit_code == 2
@@ -372,6 +372,8 @@ test "after any commands, the reports are a plain model's" (
     _ = output("join s")
     trial = Model { ..expected, percent: tried }
     expect output("pairs s --threshold {tried}") == trial.pairs_report()
+    expect output("groups s --threshold {tried}") == trial.groups_report()
+    expect output("words s --threshold {tried}") == trial.words_report()
 
     expect output("pairs s") == expected.pairs_report()
     expect output("groups s") == expected.groups_report()
@@ -408,7 +410,7 @@ fn spoil(file: Str, damage: Damage) {
 const store_files = ["s/manifest", "s/responses.log", "s/words-1.log", "s/pairs-1.log"]
 
 // These try a figure below the store's, its own, and one above it.
-const trials: List<Text> = ["pairs"].flat_map(report => {
+const trials: List<Text> = ["pairs", "groups", "words"].flat_map(report => {
   [1, 80, 100].map(threshold => "{report} s --threshold {threshold}")
 })
 
@@ -1012,6 +1014,21 @@ test "a report can try another threshold" with scenarios {
     heading = "earlier,later,shared,combined,percent\n"
     expect output("pairs s --threshold 90")
       == heading + "R3,R4,9,10,90\nR3,R5,10,10,100\nR4,R5,9,10,90\n"
+    expect output("groups s --threshold 91")
+      == "group,size,id\n1,2,R3\n1,2,R5\n2,1,R1\n3,1,R2\n4,1,R4\n"
+    expect output("words s --threshold 90 --top 2") == """
+      group,id,count,words
+      1,R3,0,
+      1,R4,0,
+      1,R5,0,
+      2,R1,12,pensioners and
+      3,R2,6,close repair
+
+      """
+
+    refused = run_command("groups s --threshold 101")
+    expect refused.exit_code == 2 and refused.stdout == "" and refused.stderr.contains("100")
+
     expect output("pairs s --threshold 75").contains("\nR1,R3,10,12,83\nR1,R4,9,12,75\nR3,R4,")
 
     for command in ["pairs s --threshold 76", "pairs s"] {
@@ -1031,7 +1048,7 @@ test "trying a threshold changes no file, and the store's own changes no report"
     for command in trials { _ = output(command) }
     expect files_of_store() == before
 
-    for report in ["pairs"] {
+    for report in ["pairs", "groups", "words"] {
       expect output("{report} s --threshold {threshold}") == output("{report} s")
     }
   })

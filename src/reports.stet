@@ -100,13 +100,14 @@ fn check_stored_pairs(snapshot: Snapshot) {
   snapshot.each_pair((_, _) => {})
 }
 
-// Passes on each pair that meets the threshold, whatever the store's is.
+// Passes on each pair that meets the threshold that's being tried, or else the store's.
 fn each_pair<E>(
   snapshot: Snapshot,
   sets: [WordSet],
-  threshold: Percent,
+  tried: Percent?,
   visit: fn(Size, Match) fails E,
 ) {
+  threshold = tried else snapshot.manifest.index.threshold
   if threshold < snapshot.manifest.index.threshold {
     check_stored_pairs(snapshot)
     Sweep.new(threshold, sets).each_pair(visit)
@@ -130,10 +131,9 @@ pub fn print_pairs(snapshot: Snapshot, tried: Percent?) {
   responses = snapshot.responses()
   indexed = snapshot.indexed()
   _ = recheck.index(responses, indexed)
-  threshold = tried else snapshot.manifest.index.threshold
   sizes = indexed.sets.map(set => set.ranks.size)
   print_table(["earlier", "later", "shared", "combined", "percent"], print_row => {
-    each_pair(snapshot, indexed.sets, threshold, (later, found) => {
+    each_pair(snapshot, indexed.sets, tried, (later, found) => {
       shared = Int(found.shared)
       combined = sizes[found.earlier] + sizes[later] - shared
       print_row([
@@ -147,6 +147,33 @@ pub fn print_pairs(snapshot: Snapshot, tried: Percent?) {
   })
 }
 
+fn groups_of(snapshot: Snapshot, sets: [WordSet], tried: Percent?) -> List<List<Size>> {
+  threshold = tried else snapshot.manifest.index.threshold
+  if threshold < snapshot.manifest.index.threshold {
+    check_stored_pairs(snapshot)
+    return Sweep.new(threshold, sets).groups()
+  }
+
+  stored_groups(snapshot, sets, threshold)
+}
+
+// Reads a batch of the stored pairs, and keeps those that meet the threshold.
+fn next_kept_pairs(
+  snapshot: Snapshot,
+  sets: [WordSet],
+  threshold: Percent,
+  edit cursor: PairCursor,
+) -> PairBatch? {
+  var batch = try snapshot.next_pairs(edit cursor)
+  if threshold > snapshot.manifest.index.threshold {
+    for offset, edit matches in batch.matches {
+      matches.retain(found => still_meets(threshold, sets, batch.first + offset, found))
+    }
+  }
+
+  batch
+}
+
 // No pair of the batch has just one of its responses on this side.
 spec fn never_crosses(batch: PairBatch, side: Set<Int>) -> Bool {
   every offset, matches in batch.matches {
@@ -155,14 +182,12 @@ spec fn never_crosses(batch: PairBatch, side: Set<Int>) -> Bool {
 }
 
 spec fn no_pair_crosses(side: Set<Int>) -> Bool {
-  every Snapshot.next_pairs returned read {
+  every next_kept_pairs returned read {
     if read is some(batch) { never_crosses(batch, side) }
   }
 }
 
-fn groups_of(snapshot: Snapshot) -> List<List<Size>> {
-  claim if is_unfinished(snapshot.manifest) { fails }
-
+fn stored_groups(snapshot: Snapshot, sets: [WordSet], threshold: Percent) -> List<List<Size>> {
   // Every response that was received is in exactly one group.
   spec total = snapshot.manifest.received
   claim if succeeds {
@@ -174,7 +199,7 @@ fn groups_of(snapshot: Snapshot) -> List<List<Size>> {
   // It reads the stored pairs to their end, and each is within one group.
   claim if succeeds { last Snapshot.next_pairs returned none }
   claim if succeeds {
-    every Snapshot.next_pairs returned read {
+    every next_kept_pairs returned read {
       if read is some(batch) {
         every offset, matches in batch.matches {
           every found in matches {
@@ -197,11 +222,10 @@ fn groups_of(snapshot: Snapshot) -> List<List<Size>> {
     }
   }
 
-  check_joined(snapshot.manifest)
   var grouping = Grouping.new(snapshot.manifest.received)
   var cursor = PairCursor.new()
   loop {
-    invariant every Snapshot.next_pairs returned read {
+    invariant every next_kept_pairs returned read {
       if read is some(done) { has_linked(grouping, done, done.matches.size) }
     }
 
@@ -209,7 +233,7 @@ fn groups_of(snapshot: Snapshot) -> List<List<Size>> {
       if no_pair_crosses(side) { no_group_crosses(grouping, side) }
     }
 
-    batch = snapshot.next_pairs(edit cursor) else return grouping.groups()
+    batch = next_kept_pairs(snapshot, sets, threshold, edit cursor) else return grouping.groups()
     link_batch(edit grouping, batch)
   }
 }
@@ -239,13 +263,15 @@ fn link_batch(edit grouping: Grouping, batch: PairBatch) {
 }
 
 // Prints a row for every response, even one that's in a group by itself.
-pub fn print_groups(snapshot: Snapshot) {
+pub fn print_groups(snapshot: Snapshot, tried: Percent?) {
   claim if is_unfinished(snapshot.manifest) { fails and print_table never called }
   claim before print_table(_, _) { store.has_read_a_right_index() }
 
-  groups = groups_of(snapshot)
+  check_joined(snapshot.manifest)
   responses = snapshot.responses()
-  _ = recheck.index(responses, snapshot.indexed())
+  indexed = snapshot.indexed()
+  _ = recheck.index(responses, indexed)
+  groups = groups_of(snapshot, indexed.sets, tried)
   print_table(["group", "size", "id"], print_row => {
     for at, members in groups {
       for member in members {
@@ -256,14 +282,15 @@ pub fn print_groups(snapshot: Snapshot) {
 }
 
 // Each row says how many distinctive words there are, and lists the `top` rarest.
-pub fn print_words(snapshot: Snapshot, top: Size) {
+pub fn print_words(snapshot: Snapshot, top: Size, tried: Percent?) {
   claim if is_unfinished(snapshot.manifest) { fails and print_table never called }
   claim before print_table(_, _) { store.has_read_a_right_index() }
 
-  groups = groups_of(snapshot)
+  check_joined(snapshot.manifest)
   responses = snapshot.responses()
   indexed = snapshot.indexed()
   _ = recheck.index(responses, indexed)
+  groups = groups_of(snapshot, indexed.sets, tried)
   found = distinctive.by_response(indexed.words, indexed.sets, groups)
   print_table(["group", "id", "count", "words"], print_row => {
     for at, members in groups {

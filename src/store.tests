@@ -61,6 +61,8 @@ test "a report refuses the wrong number of pairs, whatever threshold it tries" {
   tried: Percent = each(1, 80, 100)
   problem = "pairs should be 2, but its log has 1"
   expect refusal(snapshot => reports.print_pairs(snapshot, tried)) == problem
+  expect refusal(snapshot => reports.print_groups(snapshot, tried)) == problem
+  expect refusal(snapshot => reports.print_words(snapshot, 10, tried)) == problem
 }
 
 test "a join leaves alone a store that takes its store's name" {

@@ -7,6 +7,7 @@ import parallel
 import ./index { Match, Number }
 import ./lanes { Counts, Lane, Lanes }
 import ./similarity { Percent, Rank, WordSet }
+import ./groups { Grouping }
 
 // How many words past its prefix a first look at a set takes in. It affects only the speed.
 const margin = 6
@@ -128,4 +129,30 @@ pub fn Sweep.each_pair<E>(self, visit: fn(Size, Match) fails E) {
       for found in matches { visit(first + lane, found) }
     }
   }
+}
+
+// Returns the groups that the pairs connect.
+pub fn Sweep.groups(self) -> List<List<Size>> {
+  var grouping = Grouping.new(@sets.size)
+  for first in 0..@sets.size by lanes.width {
+    for member, paired in by_group(edit grouping, @overlaps(first)) {
+      for lane in 0..lanes.width {
+        if paired.has(lane) { grouping.link(member, first + lane) }
+      }
+    }
+  }
+
+  grouping.groups()
+}
+
+// Gathers the lanes that pair with each group, under its earliest member. At a low threshold nearly
+// any two responses are a pair, which is far too many to link one at a time.
+fn by_group(edit grouping: Grouping, overlaps: [Overlap]) -> Map<Size, Lanes> {
+  var gathered = Map<Size, Lanes>()
+  for overlap in overlaps {
+    edit paired = gathered.get_or_insert(grouping.earliest_with(overlap.response), Lanes.new())
+    paired = paired.union(overlap.paired)
+  }
+
+  gathered
 }

@@ -17,6 +17,10 @@ fn expect_exhaustive(threshold: Percent, drawn: [List<Rank>]) {
   var pairs = List<(Size, Match)>()
   sweep.each_pair((later, found) => pairs.push((later, found)))
   expect pairs == expected
+
+  var grouping = Grouping.new(sets.size)
+  for (later, found) in expected { grouping.link(found.earlier, later) }
+  expect sweep.groups() == grouping.groups()
 }
 
 type FewRanks = Rank where it < 8
