@@ -12,6 +12,7 @@ PROGRAM = os.environ["PROGRAM"]
 CAMPAIGNS = [1000, 300, 40]  # how many copies of each letter there are
 TOTAL = 6000
 THRESHOLD = 80
+TRIED = [25, 75, 80, 90]  # the thresholds that the reports try
 
 rng = random.Random(1)
 VOCABULARY = [f"w{n}" for n in range(8000)]
@@ -38,15 +39,19 @@ def make_responses():
     return responses
 
 
-def exhaustive_pairs(responses):
+def exhaustive_pairs(responses, threshold):
     sets = [sum(1 << int(word[1:]) for word in set(words)) for words in responses]
     sizes = [words.bit_count() for words in sets]
     for later, own in enumerate(sets):
         for earlier in range(later):
             shared = (own & sets[earlier]).bit_count()
             combined = sizes[later] + sizes[earlier] - shared
-            if shared and 100 * shared >= THRESHOLD * combined:
+            if shared and 100 * shared >= threshold * combined:
                 yield [str(n) for n in (earlier, later, shared, combined, 100 * shared // combined)]
+
+
+def meeting(threshold, pairs):
+    return [pair for pair in pairs if 100 * int(pair[2]) >= threshold * int(pair[3])]
 
 
 def connected_groups(pairs):
@@ -69,8 +74,8 @@ def run(*arguments, stdin=None):
     ).stdout
 
 
-def report(command):
-    return list(csv.reader(io.StringIO(run(command, "store"))))[1:]
+def report(command, *options):
+    return list(csv.reader(io.StringIO(run(command, "store", *options))))[1:]
 
 
 def add(responses, numbers):
@@ -104,7 +109,8 @@ run("join", "store")
 
 pairs = report("pairs")
 assert len(pairs) > 100_000
-assert pairs == list(exhaustive_pairs(responses))
+loosest = list(exhaustive_pairs(responses, min(TRIED)))
+assert pairs == meeting(THRESHOLD, loosest)
 
 groups = report("groups")
 group_of = {response: group for group, _, response in groups}
@@ -113,3 +119,11 @@ assert all(group_of[earlier] == group_of[later] for earlier, later, *_ in pairs)
 assert groups == list(connected_groups(pairs))
 assert [row[:2] for row in report("words")] == [[group, response] for group, _, response in groups]
 assert report("responses") == [[str(n), " ".join(words)] for n, words in enumerate(responses)]
+
+for tried in TRIED:
+    option = ("--threshold", str(tried))
+    pairs = meeting(tried, loosest)
+    groups = list(connected_groups(pairs))
+    assert report("pairs", *option) == pairs
+    assert report("groups", *option) == groups
+    assert [row[:2] for row in report("words", *option)] == [[row[0], row[2]] for row in groups]
