@@ -1,4 +1,6 @@
 // Sorts responses into the groups that their pairs connect.
+part proofs/groups
+
 import graph { UnionFind }
 
 pub type Grouping { pub readonly total: Size, sets: UnionFind }
@@ -35,7 +37,12 @@ pub fn Grouping.link(edit self, first: Size, second: Size) {
 }
 
 // Returns the first member of a response's group.
-pub fn Grouping.earliest_with(edit self, response: Size) -> Size { @sets.find(response) }
+pub fn Grouping.earliest_with(edit self, response: Size) -> Size {
+  claim result <= response and @are_together(result, response)
+  claim are_same_groups(old self, self)
+
+  @sets.find(response)
+}
 
 // Returns the largest group first. Ties, and each group's members, are in the order received.
 pub fn Grouping.groups(self) -> List<List<Size>> {

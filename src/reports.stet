@@ -6,7 +6,7 @@ import error
 import io
 import ./campaigns { Campaigns }
 import ./distinctive
-import ./groups { Grouping }
+import ./groups { Grouping, are_linked, has_only_merged, no_group_crosses }
 import ./index { Match }
 import ./intake { Response }
 import ./letters { Letters }

@@ -57,7 +57,6 @@ test "a first look keeps a pair that's just on the threshold, and shares only it
 
 // One that ruled nothing out would give the same pairs, only slowly.
 test "it rules out a set that shares one word fewer" {
-  users = Users.of([WordSet.of(commonest(69))])
-  margins = Counts.of(List.filled(lanes.width, u32(margin)))
-  expect is_ruled_out(70, users, margins, WordSet.of(commonest(100)).ranks)
+  sets = [WordSet.of(commonest(69))]
+  expect Block.new(70, sets, [100]).rules_out(WordSet.of(commonest(100)).ranks)
 }
