@@ -148,6 +148,28 @@ pub fn print_pairs(snapshot: Snapshot, tried: Percent?) {
 }
 
 fn groups_of(snapshot: Snapshot, sets: [WordSet], tried: Percent?) -> List<List<Size>> {
+  require sets.size == snapshot.manifest.received
+
+  // At any threshold, every response that was received is in exactly one group.
+  spec total = snapshot.manifest.received
+  claim if succeeds {
+    result.sum(group => group.size) == total and every response in 0..total {
+      any group in result { group.has(response) }
+    }
+  }
+
+  // The stored pairs are used only if they include every pair at the figure that was asked for.
+  spec own = snapshot.manifest.index.threshold
+  claim if succeeds {
+    if tried is some(lower) and lower < own {
+      sweep.are_the_groups(lower, sets, result)
+    } else {
+      last stored_groups(_, _, figure) returned found
+        and figure == (tried else own)
+        and found == result
+    }
+  }
+
   threshold = tried else snapshot.manifest.index.threshold
   if threshold < snapshot.manifest.index.threshold {
     check_stored_pairs(snapshot)
@@ -157,6 +179,22 @@ fn groups_of(snapshot: Snapshot, sets: [WordSet], tried: Percent?) -> List<List<
   stored_groups(snapshot, sets, threshold)
 }
 
+spec fn keeps_those_that_meet(
+  threshold: Int,
+  sets: [WordSet],
+  later: Int,
+  matches: [Match],
+  kept: [Match],
+) -> Bool {
+  every found: Match {
+    kept.has(found)
+      == (matches.has(found)
+        and sets.get(later) is some(a)
+        and sets.get(found.earlier) is some(b)
+        and similarity.is_enough(threshold, found.shared, a.ranks.size, b.ranks.size))
+  }
+}
+
 // Reads a batch of the stored pairs, and keeps those that meet the threshold.
 fn next_kept_pairs(
   snapshot: Snapshot,
@@ -164,6 +202,27 @@ fn next_kept_pairs(
   threshold: Percent,
   edit cursor: PairCursor,
 ) -> PairBatch? {
+  claim if succeeds {
+    Snapshot.next_pairs.calls.size == 1
+      and last Snapshot.next_pairs returned read
+      and if read is some(whole) and threshold > snapshot.manifest.index.threshold {
+        result is some(kept)
+          and kept.first == whole.first
+          and kept.matches.size == whole.matches.size
+          and every offset, matches in whole.matches {
+            keeps_those_that_meet(
+              threshold,
+              sets,
+              whole.first + offset,
+              matches,
+              kept.matches[offset],
+            )
+          }
+      } else {
+        result == read
+      }
+  }
+
   var batch = try snapshot.next_pairs(edit cursor)
   if threshold > snapshot.manifest.index.threshold {
     for offset, edit matches in batch.matches {
@@ -196,7 +255,8 @@ fn stored_groups(snapshot: Snapshot, sets: [WordSet], threshold: Percent) -> Lis
     }
   }
 
-  // It reads the stored pairs to their end, and each is within one group.
+  // It reads the stored pairs to their end, and each that's kept is within one group.
+  claim never uses Snapshot.next_pairs except [next_kept_pairs]
   claim if succeeds { last Snapshot.next_pairs returned none }
   claim if succeeds {
     every next_kept_pairs returned read {
