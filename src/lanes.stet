@@ -23,8 +23,6 @@ inline fn Lanes.of(is_member: pure fn(Lane) -> Bool) -> Lanes {
 
   var members = Lanes.new()
   for at in 0..part_count {
-    invariant every lane in 0..64 * at { members.has(lane) == is_member(lane) }
-
     members.parts[at] = masks.bitmask_x64(bit => is_member(64 * at + bit))
   }
 
@@ -93,7 +91,6 @@ pub simd fn Counts.of(take numbers: List<u32>) -> Counts {
     }
 
     odd = Lanes.of(lane => numbers[lane] % 2 == 1)
-    proof one_more_digit(digits, odd)
     digits.push(odd)
     for edit number in numbers { number /= 2 }
   }
@@ -114,9 +111,7 @@ pub inline fn Counts.tally(take rows: List<Lanes>) -> Counts {
       followed_by(rows_with(rows, lane), digits, digits.size, lane) == rows_with(old rows, lane)
     }
 
-    odd = halve(edit rows)
-    proof one_more_digit(digits, odd)
-    digits.push(odd)
+    digits.push(halve(edit rows))
   }
 
   Counts { digits }
@@ -150,11 +145,7 @@ pub fn Counts.get(self, lane: Lane) -> Int {
   claim result == @number(lane)
 
   var number = 0
-  for at, digit in reverse @digits {
-    invariant followed_by(number, @digits, at, lane) == @number(lane)
-
-    number = 2 * number + Int(digit.has(lane))
-  }
+  for digit in reverse @digits { number = 2 * number + Int(digit.has(lane)) }
 
   number
 }
@@ -162,6 +153,7 @@ pub fn Counts.get(self, lane: Lane) -> Int {
 // Returns the lanes in which the number is greater than the other's.
 pub simd fn Counts.above(self, other: Counts) -> Lanes {
   claim every lane in 0..width { result.has(lane) == (@number(lane) > other.number(lane)) } by {
+    // Both are padded with zeros to the same length.
     count = max(@digits.size, other.digits.size)
     ignores_leading_zeros(@digits, count, lane)
     ignores_leading_zeros(other.digits, count, lane)

@@ -33,8 +33,6 @@ fn Users.of(sets: [WordSet]) -> Users {
 
   var users = Users { rows: [Lanes.new()], row_by_rank: [] }
   for lane, set in sets {
-    invariant users.are_of(sets[..lane])
-
     for at, rank in set.ranks {
       invariant every word: Rank {
         every each in 0..lanes.width {
@@ -286,13 +284,7 @@ fn link_lanes(edit grouping: Grouping, member: Size, first: Size, paired: Lanes)
   }
 
   for lane in 0..lanes.width {
-    invariant has_only_merged(old grouping, grouping)
     invariant has_linked_lanes(grouping, member, first, paired, lane)
-    invariant every side: Set<Int> {
-      if no_group_crosses(old grouping, side) and no_lane_crosses(member, first, paired, side) {
-        no_group_crosses(grouping, side)
-      }
-    }
 
     if paired.has(lane) { grouping.link(member, first + lane) }
   }

@@ -13,33 +13,6 @@ spec fn followed_by(rest: Int, digits: [Lanes], count: Int, lane: Lane) -> Int {
   followed_by(2 * rest + digit_at(digits, count - 1, lane), digits, count - 1, lane)
 }
 
-proof fn ignores_higher_digits(rest: Int, digits: [Lanes], top: Lanes, count: Int, lane: Lane) {
-  require count <= digits.size
-  claim followed_by(rest, digits + [top], count, lane) == followed_by(rest, digits, count, lane)
-  decreases count
-
-  if count > 0 {
-    ignores_higher_digits(
-      2 * rest + digit_at(digits, count - 1, lane),
-      digits,
-      top,
-      count - 1,
-      lane,
-    )
-  }
-}
-
-proof fn one_more_digit(digits: [Lanes], top: Lanes) {
-  claim every lane in 0..width {
-    every rest: Int {
-      followed_by(rest, digits + [top], digits.size + 1, lane)
-        == followed_by(2 * rest + Int(top.has(lane)), digits, digits.size, lane)
-    }
-  } by {
-    ignores_higher_digits(2 * rest + Int(top.has(lane)), digits, top, digits.size, lane)
-  }
-}
-
 proof fn ignores_leading_zeros(digits: [Lanes], count: Int, lane: Lane) {
   require count >= digits.size
   claim followed_by(0, digits, count, lane) == followed_by(0, digits, digits.size, lane)

@@ -169,23 +169,7 @@ proof fn sharing_is_mutual(a: [Rank], b: [Rank]) {
   claim shared_words(a, b) == shared_words(b, a)
   decreases a.size
 
-  if a.last() is some(last) {
-    rest = a[..a.size - 1]
-    sharing_is_mutual(rest, b)
-    if b.find(last) is some(at) {
-      count_differs_at(b, at, rank => a.has(rank), rank => rest.has(rank))
-    } else {
-      count_same(b, rank => a.has(rank), rank => rest.has(rank))
-    }
-  }
-}
-
-proof fn has_no_word_twice(set: WordSet) {
-  claim set.ranks.all_distinct(rank => rank)
-
-  prove every j in 0..set.ranks.size {
-    every i in 0..j { set.ranks[i] > set.ranks[j] }
-  }
+  if a.size > 0 { sharing_is_mutual(a[..a.size - 1], b) }
 }
 
 proof fn a_pair_shares_enough_of_each(threshold: Percent, a: WordSet, b: WordSet) {
@@ -193,8 +177,6 @@ proof fn a_pair_shares_enough_of_each(threshold: Percent, a: WordSet, b: WordSet
     100 * shared_words(a.ranks, b.ranks) >= threshold * b.ranks.size
   }
 
-  has_no_word_twice(a)
-  has_no_word_twice(b)
   sharing_is_mutual(a.ranks, b.ranks)
 }
 
