@@ -1,7 +1,12 @@
 # Notes
 
 ## Open questions
-None.
+1. Is a slower report acceptable when a large store tries a figure below its own? The ticket asks for
+   about the usual time. That holds for a higher figure, and for a lower one on 20,000 responses.
+   But a lower figure's pairs aren't stored, and on 100,000 responses, finding them makes a report
+   take 1.5 to 5 s in place of 0.5 to 1.5 s. Storing them would make every join slower and every
+   store larger, so they're found afresh. A store that's joined at the lowest figure of interest
+   has no such delay.
 
 ## Rules that must always hold
 1. The pairs are exactly those that comparing every response with every other would find. None is
