@@ -48,3 +48,76 @@ user. The worst come first.
    clears the screen, just as it came.
 9. **A removed letter can still be read** in letters.log, which matters if a private file was stored
    by mistake.
+
+## 2027-01-08, at b7d2747
+
+**One bug found: a slow join.** No pair, group or campaign was wrong, and no data was lost.
+
+### Bug: a second `join` takes minutes if the new responses share a footer
+This writes 2,000 early responses, and 100,000 later ones from a website that adds a line to each:
+
+    import itertools, random
+    random.seed(1)
+    words = [f"w{n}" for n in range(20000)]
+    weights = list(itertools.accumulate(1 / (n + 1) for n in range(20000)))
+    footer = " Submitted via HaveYourSay. Unsubscribe: www.haveyoursay.example/optout"
+    for name, count, end in ("early", 2000, ""), ("late", 100000, footer):
+        with open(f"{name}.csv", "w") as file:
+            print("id,text", file=file)
+            for n in range(count):
+                text = random.choices(words, cum_weights=weights, k=random.randint(150, 300))
+                print(f"{name}{n},{' '.join(text)}{end}", file=file)
+
+Then run:
+
+    akin init s && akin add s early.csv && akin join s
+    akin add s late.csv && time akin join s
+
+- **The right answer** is `102000 joined, 0 waiting, 0 pairs`, in seconds. README.md says that you
+  can add more responses at any time and join just those, and gives 7 s for 100,000. Joining all
+  102,000 at once takes 6 s, and so do `reindex` and `join` on this store.
+- **The program** printed that line after 117 s on four cores. Nothing in its output or in README.md
+  says that a `reindex` would save the wait.
+
+One shared word that the early responses lack is enough: with just ` HaveYourSay` it took 59 s, and
+with no footer 6 s. With 30 such words, on responses of 50 to 300 words, it took 279 s against 7 s.
+SPEC.md fixes the word order for an index's life, so a cure has to keep that rule.
+
+### What else was tried
+- `campaigns` and `passages` against a separate model of README.md's rules, on 1,500 random stores at
+  four shares each, with ties, and letters replaced and removed. All 157,000 rows matched.
+- 2,336 runs with an I/O error, a full disk, an interrupted call or Ctrl-C at one system call, in
+  `add`, `join`, `reindex`, `add-letter`, `remove-letter`, `pairs` and `passages`. Each store was
+  left as it was before or after the command, and a second run finished the job.
+- Closed and full standard streams, non-blocking and named pipes, file size limits, odd paths and
+  letters' names, and a backup copied over a newer store.
+- Builds of three earlier releases, taking turns with this one on the same store.
+- A 4.6 GB CSV added and exported, a 3.5 GB batch of pairs, 3 million empty responses, 1,000 letters,
+  and batches of one.
+
+### For the owner to decide
+These were seen too, and aren't in the list above. The worst come first.
+
+1. **An opponent who quotes a letter is counted in its campaign.** With the letter `Please keep our
+   library open. We do not want a van. Children study there every day.`, the response `This leaflet
+   is nonsense. Please keep our library open. We do not want a van. Close it.` is in it at 64%.
+   `passages` shows the objection, but README.md doesn't warn that `campaigns` isn't a count of
+   supporters.
+2. **A repeated heading row is stored for good as a response.** With one response in each file,
+   `cat a.csv b.csv | akin add s -` says `3 added`. The extra one has the id `id` and the text `text`.
+3. **More languages' copies are missed than README.md names.** Each of these pairs of spellings made
+   a short copy neither a pair nor part of its campaign: Romanian `ș ț` and `ş ţ`, Persian `ک ی` and
+   Arabic `ك ي`, Malayalam `ൻ` and its older encoding, Uzbek `oʻ` and `o'`, Hebrew `׳` and `'`, and
+   Arabic with and without the stretching `ـ`. NOTES.md's "the way a letter is encoded" covers only
+   the forms that Unicode's normalization makes the same.
+4. **Joining at a low figure costs far more than trying it.** NOTES.md's open question suggests
+   joining at the lowest figure of interest. On 100,000 responses, `join` took 4 s at 80%, 25 s at
+   50% and 110 s at 30%. On the 80% store, `groups --threshold 30` gave the same groups in 2 s.
+5. **`status` gives an outdated index's totals with no warning.** Join `Keep the Blue Badge™ for 1½
+   hours` and `Keep the Blue Badge for 1 1/2 hours` with the release at 81a49f0. This one then says
+   `waiting: 0` and `pairs: 0`, though they're a pair. `pairs` refuses, as documented. Does
+   NOTES.md's rule 7 cover `status`?
+6. **A letter in UTF-16 with no byte-order mark is accepted,** if it's in ASCII characters, and its
+   campaign then has no responses, even with exact copies in the store.
+7. **A writer's own ` [...] ` looks just like the mark between two passages.**
+8. **NOTES.md's "alphabetical" is code-point order,** so `words` lists `zebra` before `école`.
