@@ -1074,3 +1074,39 @@ test "a trial sees the store as it was before another command, or after it" (
     check_concurrent("pairs s --threshold {tried}", other.arguments, reads: ["status s", "pairs s"])
   })
 }
+
+test "an opposite answer that's given in signs is the writer's own" with scenarios {
+  (ticked, budget) = ("I support the plan: ☑ Yes ☐ No.", "Change the budget by +5%.")
+  (fares, hours) = ("Change fares by -£2.", "Open 9-5 . . . every day.")
+  letter = "{ticked} {budget} {fares} {hours}"
+  file = """
+    id,text
+    R1,I support the plan: ☐ Yes ☑ No. Change the budget by -5%. {fares} {hours}
+    R2,I support the plan: ☑\u{fe0f}Yes ☐ No. {budget} Change fares by −£2. Open 9 - 5 . . . every day 🙂!
+    R3,{ticked} {budget} Change fares by £2. {hours} 👎
+    R4,{ticked} Change the budget by 5%. {fares} {hours}
+    id,No thanks
+
+    """
+
+  with_tool(() => {
+    expect output("init s --threshold 100") == ""
+    expect run_command("add-letter s Card -", input: "{letter}\n")
+      == CommandResult { stdout: "1 letter\n" }
+    write_file("in.csv", file)
+    expect output("add s in.csv") == "5 added, 0 already stored, 5 in all\n"
+    expect output("passages s") == """
+      id,campaign,percent,own_words,own_text
+      R1,Card,100,11,"I support the plan: ☐ Yes ☑ No. Change the budget by -5%."
+      R2,Card,100,0,
+      R3,Card,100,4,Change fares by £2. [...] 👎
+      R4,Card,100,5,Change the budget by 5%.
+      id,,,2,No thanks
+
+      """
+
+    expect output("campaigns s")
+      == "campaign,responses,with_own_text,letter\nCard,4,3,\"{letter}\"\n,1,1,\n"
+    expect output("join s") == "5 joined, 0 waiting, 6 pairs\n"
+  })
+}
