@@ -1,11 +1,27 @@
 // Works out `campaigns` and `passages` slowly, from their descriptions alone. It calls none of the
-// program's code, and the only words that it knows are single letters.
+// program's code, and the only words that it knows are single letters and digits.
 
 // Response number n has the id rn.
 pub data CampaignModel { responses: List<Text> = [], letters: Map<Text, Text> = Map() }
 
+fn is_word(c: Char) -> Bool { c is 'a'..='z' | '0'..='9' }
+
 fn words(text: Str) -> Text {
-  text.lower_ascii().char_list().filter(c => c is 'a'..='z').map(c => "{c}").join("")
+  text.lower_ascii().char_list().filter(c => is_word(c)).map(c => "{c}").join("")
+}
+
+fn words_and_signs(text: Str) -> Text {
+  seen = " {text} ".lower_ascii().char_list().filter(c => c is not '\u{200b}' | '\u{fe0f}')
+  var kept = ""
+  for at in 1..seen.size - 1 {
+    c = seen[at]
+    starts_number = seen[at + 1] is '0'..='9' | '£' and not is_word(seen[at - 1])
+    if is_word(c) or "☐☑☒✓✔✗✘✅❌👍👎".contains("{c}") { kept.push_char(c) }
+    if starts_number and c == '+' { kept.push('+') }
+    if starts_number and c is '-' | '–' | '−' { kept.push('-') }
+  }
+
+  kept
 }
 
 fn phrases(text: Str) -> Set<Text> {
@@ -47,10 +63,10 @@ fn CampaignModel.campaign(self, text: Str, share: Int) -> Text {
   ranked.first() else ""
 }
 
-fn CampaignModel.own_text(self, text: Str, share: Int) -> Text {
-  letter = @letters.get(@campaign(text, share)) else ""
+pub fn own_text(text: Str, letter: Str) -> Text {
+  copied = sentences(letter).map(sentence => words_and_signs(sentence))
   marked = sentences(text).map(sentence => {
-    if sentences(letter).any(each => words(each) == words(sentence)) { "|" } else { copy sentence }
+    if copied.has(words_and_signs(sentence)) { "|" } else { copy sentence }
   })
 
   marked.join("").split('|').map(run => Text(run.trim())).filter(run => run != "").join(" [...] ")
@@ -62,7 +78,7 @@ pub fn CampaignModel.passages(self, share: Int) -> List<List<Text>> {
     name = @campaign(text, share)
     percent =
       @letters.get(name).map(letter => "{100 * shared(text, letter) / phrases(letter).size}")
-    own = @own_text(text, share)
+    own = own_text(text, @letters.get(name) else "")
     rows.push(["r{at}", name, percent else "", "{words(own).size}", own])
   }
 

@@ -897,6 +897,9 @@ table Fragment | spelling: Str {
   stop         | "."
   bracket      | ")"
   line_break   | "\n"
+  tick         | "☑"
+  figure       | "5 "
+  negative     | "(-5) "
 }
 
 fn written(fragments: [Fragment]) -> Text { fragments.map(each => each.spelling).join("") }

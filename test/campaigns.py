@@ -18,6 +18,7 @@ rng = random.Random(1)
 VOCABULARY = [f"w{n}" for n in range(8000)]
 WEIGHTS = list(itertools.accumulate(1 / (n + 1) for n in range(len(VOCABULARY))))
 ENDINGS = [". ", ".\n\n", "! ", '?" ', ".)\u00a0", "。", ", ", "\n"]
+ANSWERS = ["☑ ", "☐ ", "🙂 ", "+5% ", "-5% ", "−5% ", "5% ", "–£5 "]
 
 
 def write_sentences(count):
@@ -32,8 +33,8 @@ STORIES = write_sentences(20_000)
 
 
 def edited(letter):
-    """Drops up to all of a letter's sentences, and adds some."""
-    kept = list(letter)
+    """Drops up to all of a letter's sentences, adds some, and starts with an answer."""
+    kept = [rng.choice(ANSWERS) + letter[0], *letter[1:]]
     for _ in range(rng.choice([0, 0, 1, rng.randrange(len(kept))])):
         del kept[rng.randrange(len(kept))]
     for _ in range(rng.choice([0, 1, rng.randrange(20)])):
@@ -43,6 +44,11 @@ def edited(letter):
 
 def words(text):
     return tuple(re.findall(r"\w+", text))
+
+
+def words_and_signs(text):
+    found = re.findall(r"\w+|[☐☑☒✓✔✗✘✅❌👍👎]|(?<!\w)[-+](?=[\d£])", re.sub("[–−]", "-", text))
+    return tuple(found)
 
 
 def phrases(text):
@@ -63,8 +69,8 @@ def expected_row(number):
     if carried:
         lead, size, name = min(carried)
         percent = str(100 * -lead // size)
-    wording = {words(sentence) for sentence in sentences(letters.get(name, ""))}
-    runs = itertools.groupby(sentences(text), lambda sentence: words(sentence) not in wording)
+    wording = {words_and_signs(sentence) for sentence in sentences(letters.get(name, ""))}
+    runs = itertools.groupby(sentences(text), lambda each: words_and_signs(each) not in wording)
     own = " [...] ".join("".join(run).strip() for is_own, run in runs if is_own)
     return [str(number), name, percent, str(len(words(own))), own]
 
@@ -82,7 +88,9 @@ def report(command):
 # Half of the letters are versions of the others, so a response often carries several.
 drafts = [write_sentences(rng.randrange(5, 35)) for _ in range(LETTERS // 2)]
 drafts += [edited(rng.choice(drafts)) for _ in range(LETTERS - len(drafts))]
-letters = {f"Letter {n}": "".join(draft).strip() for n, draft in enumerate(drafts)}
+letters = {
+    f"Letter {n}": rng.choice(ANSWERS) + "".join(draft).strip() for n, draft in enumerate(drafts)
+}
 letter_phrases = {name: phrases(letter) for name, letter in letters.items()}
 responses = ["".join(edited(rng.choice(drafts))) for _ in range(TOTAL)]
 
