@@ -27,8 +27,8 @@
 10. Every response is counted once, in just the campaign that comparing it with every letter in
     whole numbers would give, or in none. The rows of `campaigns` add up to the total received, and
     agree with `passages`.
-11. Nothing that a writer added is hidden: each sentence of a response either is word for word one
-    of its campaign letter's, or is printed.
+11. Nothing that a writer added is hidden: each sentence of a response is printed, unless one of its
+    campaign letter's has the same words and counted signs in the same order.
 12. Storing or removing a letter never changes the responses, their total, or what the other reports
     print.
 13. A letter that was stored stays until it's replaced or removed, through a `reindex`, a kill or two
@@ -80,8 +80,11 @@
 - White space, around a letter or a passage or after a sentence, is Unicode's. That includes a
   no-break space, but not a zero-width one.
 - Any number of closing quotes and brackets may come between a `.`, `!` or `?` and the white space.
-- Sentences are compared by their words alone, even those that have none. So if a letter has one with
-  none, such as the middle of `. . .`, a writer's closing `👎` counts as the letter's.
+- In finding a figure's plus or minus, letters, digits and currency signs are those of any script. An
+  accent is part of its letter, and a sign such as ½ or ₂ is a digit. The full-width, small, raised
+  and lowered forms of `+` and `-` are the same as those.
+- The other counted signs all differ from one another, even `✓` and `✔`. A thumb's skin tone makes no
+  difference.
 - A response of nothing but white space has no own text. One of only signs, such as `👍`, has.
 - Damaged letters stop only the four commands that use letters, and a damaged index stops none of
   those.

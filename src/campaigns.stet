@@ -8,7 +8,6 @@ import ./own_text { OwnText, Wording }
 import ./phrases { Phrase }
 import ./sentences
 import ./similarity { Percent }
-import ./words
 
 pub data Campaign { name: Text, letter: Text, phrase_count: Size, wording: Wording }
 

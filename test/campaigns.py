@@ -60,6 +60,10 @@ def sentences(text):
     return re.findall(r""".*?(?:[.!?]["'”’)]*\s+|[。！？]\s*)|.+""", text, re.DOTALL)
 
 
+def for_spreadsheet(cell):
+    return re.sub(r"(?m)^(?=[-+])", "'", cell)
+
+
 def expected_row(number):
     text = responses[number]
     used = phrases(text)
@@ -72,7 +76,7 @@ def expected_row(number):
     wording = {words_and_signs(sentence) for sentence in sentences(letters.get(name, ""))}
     runs = itertools.groupby(sentences(text), lambda each: words_and_signs(each) not in wording)
     own = " [...] ".join("".join(run).strip() for is_own, run in runs if is_own)
-    return [str(number), name, percent, str(len(words(own))), own]
+    return [str(number), name, percent, str(len(words(own))), for_spreadsheet(own)]
 
 
 def run(*arguments, stdin=None):
@@ -112,5 +116,6 @@ names = sorted(letters, key=lambda name: (-sent[name], name)) + [""]
 assert 0 < sent[""] < TOTAL // 2
 assert sum(sent[name] for name in names) == TOTAL
 assert report("campaigns") == [
-    [name, str(sent[name]), str(added_to[name]), letters.get(name, "")] for name in names
+    [name, str(sent[name]), str(added_to[name]), for_spreadsheet(letters.get(name, ""))]
+    for name in names
 ]

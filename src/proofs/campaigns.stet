@@ -35,14 +35,14 @@ spec fn is_right(found: Membership?, text: Str, all: [Campaign], share: Int) -> 
     }
 }
 
-// Each sentence is in a passage, or else is word for word one of the campaign letter's.
+// Each sentence is in a passage, or has the words and signs of one of the campaign letter's.
 spec fn hides_nothing(finding: Finding, text: Str, all: [Campaign]) -> Bool {
   every sentence in sentences.of(text) {
     finding.own.passages.flat_map(passage => passage).has(sentence)
       or (finding.membership is some(membership)
         and all.get(membership.campaign) is some(campaign)
         and any each in sentences.of(campaign.letter) {
-          words.in_order(each) == words.in_order(sentence)
+          own_text.terms_of(each) == own_text.terms_of(sentence)
         })
   }
 }
