@@ -1,5 +1,6 @@
 // These tests run the real main on a simulated machine.
 import csv
+import file_details
 import server/scenarios {
   CommandResult, check_all_or_nothing, check_concurrent, read_file_bytes, remove_file, run_command,
   write_file,
@@ -1111,5 +1112,50 @@ test "an opposite answer that's given in signs is the writer's own" with scenari
     expect output("campaigns s")
       == "campaign,responses,with_own_text,letter\nCard,4,3,\"{letter}\"\n,1,1,\n"
     expect output("join s") == "5 joined, 0 waiting, 6 pairs\n"
+  })
+}
+
+// Makes hard links to these files of a store, and real copies of the others.
+fn copy_store(from: Path, to: Path, linked: [Text]) {
+  scenarios.main_host().run_function(() => {
+    io.remove_tree(to)
+    io.make_folders(to)
+    for name in io.list_names(from) {
+      if linked.has(name) {
+        file_details.make_hard_link("{from}/{name}", "{to}/{name}")
+      } else {
+        io.copy_file("{from}/{name}", "{to}/{name}")
+      }
+    }
+  })
+}
+
+fn files_in(folder: Path) -> Map<Text, List<u8>> {
+  scenarios.main_host().run_function(() => {
+    Map.of(io.list_names(folder), name => (copy name, io.read("{folder}/{name}")))
+  })
+}
+
+fn has_a_link(file: Str) -> Text {
+  "\"{file}\" has another hard link, so make a real copy of the store"
+}
+
+test "stores that are hard links to each other can be read, but not written" with scenarios {
+  with_letter(() => {
+    before = files_in("s")
+    copy_store("s", "linked", before.keys())
+    for name in ["s", "linked"] {
+      expect_refusal("add {name} tuesday.csv", has_a_link("{name}/responses.log"))
+    }
+
+    expect files_in("s") == before and files_in("linked") == before
+    for report in ["status", "responses", "pairs", "groups", "words", "campaigns", "passages"] {
+      expect output("{report} linked") == output("{report} s")
+    }
+
+    copy_store("s", "linked", [])
+    for name in ["s", "linked"] {
+      expect output("add {name} tuesday.csv") == "2 added, 0 already stored, 5 in all\n"
+    }
   })
 }

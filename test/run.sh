@@ -40,5 +40,14 @@ printf 'id,campaign,percent,own_words,own_text\na,Road,100,0,\nb,Road,100,4,"No 
 expect_exit 0 remove-letter new/store Road
 expect_exit 1 remove-letter new/store Road
 
+mkdir linked
+ln new/store/* linked
+printf 'id,text\nc,Build it\n' > second.csv
+expect_exit 1 add new/store second.csv
+expect_exit 1 add linked second.csv
+grep -q 'make a real copy' err
+rm -r linked
+expect_exit 0 add new/store second.csv
+
 expect_exit 1 add new/store missing.csv
 expect_exit 2 join new/store --batch-size 0
