@@ -4,6 +4,7 @@
 // records are on disk. So whatever a crash leaves past that point is never read.
 import bytes { Anywhere, Bytes }
 import crc
+import file_details
 import io
 
 const header_size = 8
@@ -97,6 +98,10 @@ pub fn append<T: Bytes<Anywhere>>(
   // What was committed is never cut off or written over.
   claim before io.File.resize(_, size) { size >= extent.size }
   claim before io.File.write_at(_, at, _) { at >= extent.size }
+
+  // Nor is any file that another store may share, whose committed part could be longer.
+  claim before io.File.resize(file, _) { has_one_link(file) }
+  claim before io.File.write_at(file, _, _) { has_one_link(file) }
   claim never uses files except [
     io.Folder.open_to_write,
     io.File.size,
@@ -116,4 +121,8 @@ pub fn append<T: Bytes<Anywhere>>(
   file.write_at(extent.size + header_size, record)
   file.sync()
   extent.plus(header).plus(record)
+}
+
+spec fn has_one_link(file: io.File) -> Bool {
+  last file_details.metadata_of<io.File>(file) returned found and found.links <= 1
 }

@@ -1159,3 +1159,67 @@ test "stores that are hard links to each other can be read, but not written" wit
     }
   })
 }
+
+// Runs a command on one store, and checks it against the same command on a real copy.
+fn expect_kept_apart(command: Str, name: Path, other: Path, linked: [Text]) {
+  (before, others) = (files_in(name), files_in(other))
+  copy_store(name, "real", [])
+  unhindered = run_command(command.replace("STORE", "real"))
+  after = files_in("real")
+
+  // The manifest is replaced whole, and not written into.
+  written = linked.filter(file => {
+    file != "manifest" and after.has(file) and after.get(file) != before.get(file)
+  })
+
+  finished = run_command(command.replace("STORE", "{name}"))
+  expect files_in(other) == others
+  if written.is_empty() {
+    expect finished == unhindered and files_in(name) == after
+  } else {
+    expect finished.exit_code == 1 and finished.stdout == "" and files_in(name) == before
+    expect written.any(file => finished.stderr == "akin: {has_a_link("{name}/{file}")}\n")
+  }
+}
+
+table Write     | arguments: Str {
+  add           | "add STORE tuesday.csv"
+  add_nothing   | "add STORE monday.csv"
+  join          | "join STORE"
+  reindex       | "reindex STORE"
+  add_letter    | "add-letter STORE Road road.txt"
+  remove_letter | "remove-letter STORE Library"
+}
+
+test "whichever files two stores share, just the commands that would write into one are refused" (
+  which: u8,
+  turns: List<(Write, Bool)>,
+) with scenarios {
+  with_letter(() => {
+    for command in ["reindex s", "join s --batch-size 2 --max-batches 1"] { _ = output(command) }
+    var linked = List<Text>()
+    for at, file in files_in("s").keys() {
+      if (Int(which) >> at) & 1 == 0 { linked.push(file) }
+    }
+
+    copy_store("s", "t", linked)
+    for (write, is_on_copy) in turns {
+      if is_on_copy {
+        expect_kept_apart(write.arguments, "t", "s", linked)
+      } else {
+        expect_kept_apart(write.arguments, "s", "t", linked)
+      }
+    }
+  })
+}
+
+test "one that's refused doesn't even clear up after a reindex that was killed" with scenarios {
+  write = each(Write.all)
+  with_letter(() => {
+    _ = output("reindex s")
+    write_file("s/pairs-1.log", "left over")
+    linked = files_in("s").keys()
+    copy_store("s", "t", linked)
+    expect_kept_apart(write.arguments, "s", "t", linked)
+  })
+}
