@@ -35,6 +35,7 @@
     commands at once. Damaged letters are never used.
 14. Trying a threshold in a report never changes the store, or what any later command prints.
 15. Giving a report the store's own threshold prints just what leaving the option out does.
+16. No command on one store changes what another holds.
 
 ## Other rules
 - A pair that's exactly on the threshold counts, so 100% finds responses with the same words.
@@ -70,6 +71,9 @@
 - Bytes after the committed end of a log aren't damage, since a killed command can leave them.
 - A command keeps to the store that it opened, even if that's renamed or a link to it is changed.
   The store's own files can't be symbolic links.
+- A hard link stops only a command that would write into that file. So it doesn't stop `reindex`,
+  which replaces and removes its own store's names, or an `add` or a `join` with nothing to do. One
+  that's made during a join stops it at the next batch, and the earlier batches stay.
 - Reports depend only on the responses, the order they came in, the threshold and the letters, and
   not on when each join ran or each letter was stored. Groups of the same size, and a group's
   members, are in the order received. Distinctive words that are equally rare are in alphabetical

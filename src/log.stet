@@ -4,6 +4,7 @@
 // records are on disk. So whatever a crash leaves past that point is never read.
 import bytes { Anywhere, Bytes }
 import crc
+import error
 import file_details
 import io
 
@@ -104,6 +105,7 @@ pub fn append<T: Bytes<Anywhere>>(
   claim before io.File.write_at(file, _, _) { has_one_link(file) }
   claim never uses files except [
     io.Folder.open_to_write,
+    file_details.metadata_of,
     io.File.size,
     io.File.resize,
     io.File.write_at,
@@ -115,12 +117,25 @@ pub fn append<T: Bytes<Anywhere>>(
   record = bytes.encode(value)
   header = u64(record.size).le_bytes()
   var file = folder.open_to_write(name)
+  check_links(file)
   if file.size() < extent.size { fail Damaged { file: folder.name_of(name) } }
   file.resize(extent.size)  // A run that was killed may have left part of a record.
   file.write_at(extent.size, header)
   file.write_at(extent.size + header_size, record)
   file.sync()
   extent.plus(header).plus(record)
+}
+
+// Fails if `append` would refuse this log for having another hard link.
+pub fn check_unshared(folder: io.Folder, name: Str) {
+  file = folder.open(name) catch io.Error { reason: :missing, .. } { return }
+  check_links(file)
+}
+
+fn check_links(file: io.File) {
+  if file_details.metadata_of(file).links > 1 {
+    fail error.other("{file.name} has another hard link, so make a real copy of the store")
+  }
 }
 
 spec fn has_one_link(file: io.File) -> Bool {

@@ -58,3 +58,10 @@ test "however a log changes once it's open, only what was committed is read" {
   expect reader.each((take note: Text) => passed_on.push(note)) fails Damaged { .. }
   expect passed_on == notes[..passed_on.size]
 }
+
+test "a log that gains a link between two records doesn't get the second" {
+  extent = write_notes(["one"])
+  file_details.make_hard_link("log", "other")
+  expect append<Text>(folder(), "log", extent, "two") fails _
+  expect io.read("other").size == extent.size
+}

@@ -1,5 +1,6 @@
 import cli
 import error
+import file_details
 import io
 import ./intake
 import ./joining
@@ -45,6 +46,7 @@ claim never uses files except [
   io.File.size,
   io.File.sync,
   io.File.write_at,
+  file_details.metadata_of,
 ]
 
 claim never uses log.append except [store.change_letters, Writer.add_responses, Writer.commit_batch]

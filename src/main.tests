@@ -1167,10 +1167,9 @@ fn expect_kept_apart(command: Str, name: Path, other: Path, linked: [Text]) {
   unhindered = run_command(command.replace("STORE", "real"))
   after = files_in("real")
 
-  // The manifest is replaced whole, and not written into.
-  written = linked.filter(file => {
-    file != "manifest" and after.has(file) and after.get(file) != before.get(file)
-  })
+  // The manifest is replaced whole, and `reindex` removes a store's links to its old index.
+  shared_logs = linked.filter(file => file != "manifest" and others.has(file) and after.has(file))
+  written = shared_logs.filter(file => after[file] != before[file])
 
   finished = run_command(command.replace("STORE", "{name}"))
   expect files_in(other) == others

@@ -238,12 +238,15 @@ pub fn open_to_write(path: Path) -> Writer {
   folder = folder_to_edit(path)
   lock = folder.lock()
   at_start = latest_snapshot(folder)
-  finish_last_change(folder, at_start.manifest)
+  folder.sync()  // Even a writer that changes nothing relies on the last one's manifest.
   Writer { folder, lock, manifest: at_start.manifest, at_start }
 }
 
-// The last writer may have been killed before its manifest was durable, and the next relies on it.
-fn finish_last_change(folder: io.Folder, state: Manifest) {
+// Takes all the logs that a command will write into, so that one that's refused changes nothing.
+fn prepare_change(folder: io.Folder, state: Manifest, logs: [Text]) {
+  for name in logs { log.check_unshared(folder, name) }
+
+  // The last writer may have been killed before its manifest was durable, and this relies on it.
   folder.sync()
   remove_previous_index(folder, state.index)
 }
@@ -275,6 +278,7 @@ pub fn Writer.add_responses(edit self, added: List<Response>) {
   claim @manifest.received == was.received + if succeeds { added.size } else { 0 }
 
   if added.is_empty() { return }
+  prepare_change(@folder, @manifest, [responses_name])
   responses = log.append(@folder, responses_name, @manifest.responses, added)
   @commit(Manifest { ..@manifest, responses, received: @manifest.received + added.size })
 }
@@ -317,6 +321,11 @@ pub fn Writer.commit_batch(edit self, batch: Indexed, matches: List<List<Match>>
   }
 
   was = @manifest.index
+  is_first_batch = @manifest == @at_start.manifest
+  if is_first_batch {
+    prepare_change(@folder, @manifest, [words_name(was.generation), pairs_name(was.generation)])
+  }
+
   (words, pairs) = (
     log.append(@folder, words_name(was.generation), was.words, batch),
     log.append(@folder, pairs_name(was.generation), was.pairs, matches),
@@ -373,7 +382,7 @@ pub fn change_letters(path: Path, change: Change) -> Size {
   _ = log.open(folder, responses_name, state.responses)
   var stored = read_letters(folder, state)
   letters.apply(edit stored, change)
-  finish_last_change(folder, state)
+  prepare_change(folder, state, [letters_name])
 
   extent = log.append(folder, letters_name, state.letters, change)
   manifest.save(folder, Manifest { ..state, letters: extent })
@@ -414,7 +423,7 @@ pub fn replace_index(path: Path, threshold: Percent?) -> Manifest {
   _lock = folder.lock()
   state = load_manifest(folder)
   _ = log.open(folder, responses_name, state.responses)
-  finish_last_change(folder, state)
+  prepare_change(folder, state, [])
 
   empty = IndexState {
     generation: state.index.generation + 1,
@@ -435,7 +444,7 @@ spec fn is_index_log(name: Str, generation: Int) -> Bool {
   name == words_name(generation) or name == pairs_name(generation)
 }
 
-// Every writer starts with this too, in case the one that replaced the index was killed.
+// Every change starts with this too, in case the one that replaced the index was killed.
 fn remove_previous_index(folder: io.Folder, current: IndexState) {
   if current.generation == 1 { return }
   folder.remove(words_name(current.generation - 1))
