@@ -1,0 +1,59 @@
+#!/usr/bin/env python3
+"""Checks that a later join costs about what `reindex` and `join` would."""
+import itertools
+import os
+import random
+import resource
+import subprocess
+
+PROGRAM = os.environ["PROGRAM"]
+EARLY = 2000
+LATE = 30_000
+
+rng = random.Random(1)
+VOCABULARY = [f"w{n}" for n in range(20_000)]
+WEIGHTS = list(itertools.accumulate(1 / (n + 1) for n in range(len(VOCABULARY))))
+FOOTER = " Submitted via HaveYourSay. Unsubscribe: www.haveyoursay.example/optout"
+ids = itertools.count()
+
+
+def write(count, vocabulary=VOCABULARY, footer=""):
+    """The vocabulary starts with its commonest words."""
+    return [
+        " ".join(rng.choices(vocabulary, cum_weights=WEIGHTS, k=rng.randint(40, 80))) + footer
+        for _ in range(count)
+    ]
+
+
+def run(*arguments, stdin=None):
+    return subprocess.run(
+        [PROGRAM, *arguments], input=stdin, stdout=subprocess.PIPE, text=True, check=True
+    ).stdout
+
+
+def add(store, texts):
+    run("add", store, "-", stdin="id,text\n" + "".join(f"{next(ids)},{text}\n" for text in texts))
+
+
+def cost(*arguments):
+    """Returns a command's processor time, which other work on the machine affects little."""
+    before = resource.getrusage(resource.RUSAGE_CHILDREN).ru_utime
+    run(*arguments)
+    return resource.getrusage(resource.RUSAGE_CHILDREN).ru_utime - before
+
+
+def check(store, lots):
+    """Adds and joins each lot in turn, and times the last join."""
+    run("init", store)
+    for lot in lots:
+        add(store, lot)
+        later = cost("join", store)
+    pairs = run("pairs", store)
+
+    afresh = cost("reindex", store) + cost("join", store)
+    print(f"{store}: {later:.1f} s, against {afresh:.1f} s afresh")
+    assert later < 3 * afresh
+    assert run("pairs", store) == pairs
+
+
+check("footer", [write(EARLY), write(LATE, footer=FOOTER)])
