@@ -1,5 +1,5 @@
 #!/usr/bin/env python3
-"""Checks that a later join costs about what `reindex` and `join` would."""
+"""Checks that a later join costs about what `reindex` and `join` would, whatever its words."""
 import itertools
 import os
 import random
@@ -43,12 +43,14 @@ def cost(*arguments):
 
 
 def check(store, lots):
-    """Adds and joins each lot in turn, and times the last join."""
+    """Adds and joins each lot in turn, and times the last join, which is stopped and resumed."""
     run("init", store)
     for lot in lots:
-        add(store, lot)
-        later = cost("join", store)
+        edited_copies = [f"{text} {rng.choice(VOCABULARY)}" for text in lots[0][:50] + lot[-50:]]
+        add(store, lot + edited_copies)
+        later = cost("join", store, "--max-batches", "1") + cost("join", store)
     pairs = run("pairs", store)
+    assert pairs.count("\n") > 100 * len(lots)
 
     afresh = cost("reindex", store) + cost("join", store)
     print(f"{store}: {later:.1f} s, against {afresh:.1f} s afresh")
@@ -56,4 +58,15 @@ def check(store, lots):
     assert run("pairs", store) == pairs
 
 
-check("footer", [write(EARLY), write(LATE, footer=FOOTER)])
+early = write(EARLY)
+late = write(LATE, footer=FOOTER)
+check("footer", [early, late])
+check("footer seen once", [early + write(1, footer=FOOTER), late])
+check("footer in ten lots", [early] + [late[lot::10] for lot in range(10)])
+
+# Any number of words can become common, wherever they were in the order.
+for count in 1, 30:
+    footer = "".join(f" {word}" for word in rng.sample(VOCABULARY[10_000:], count))
+    check(f"footer of {count} rare words", [early, write(LATE, footer=footer)])
+check("reversed", [early, write(LATE, VOCABULARY[::-1])])
+check("shuffled", [write(LATE // 3, rng.sample(VOCABULARY, len(VOCABULARY))) for _ in range(3)])
