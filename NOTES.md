@@ -7,6 +7,10 @@
    take 1.5 to 5 s in place of 0.5 to 1.5 s. Storing them would make every join slower and every
    store larger, so they're found afresh. A store that's joined at the lowest figure of interest
    has no such delay.
+2. Does the fixed word order bind only what's stored? That's how it's read here. No stored word
+   moves, and no stored set or pair is made again. But each join chooses the words that it searches
+   by, in memory, from how rare they are by then. If the fixed order chose them, a long footer could
+   be all that a response is searched by, and the join would have to compare it with every other.
 
 ## Rules that must always hold
 1. The pairs are exactly those that comparing every response with every other would find. None is

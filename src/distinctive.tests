@@ -1,8 +1,8 @@
-import ./order { WordOrder }
+import ./order { Usage, WordOrder }
 
 fn listed(texts: [Str], groups: [List<Size>]) -> List<Text> {
   var order = WordOrder.new()
-  for word in order.unranked_words(texts) { order.add(word) }
+  for word in order.unranked_words(Usage.of(texts)) { order.add(word) }
   sets = texts.map(text => order.word_set(text) else panic("every word was ranked"))
   by_response(order.words, sets, groups)
     .map(ranks => ranks.map(rank => order.words[rank][..]).join(" "))

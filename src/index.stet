@@ -83,10 +83,10 @@ pub fn Index.add(edit self, take set: WordSet) {
   @sets.push(set)
 }
 
-pub fn Index.add_all(edit self, sets: [WordSet]) {
-  claim @sets == old @sets + sets and @threshold == old @threshold
+pub fn Index.add_all(edit self, take sets: List<WordSet>) {
+  claim @sets == old @sets + old sets and @threshold == old @threshold
 
-  for set in sets { @add(set) }
+  for set in take sets { @add(set) }
 }
 
 // Returns the pairs that a response makes with the ones before it.

@@ -3,7 +3,8 @@ import parallel
 import ./exhaustive { are_its_pairs, is_index_of }
 import ./index { Index, Match }
 import ./intake { Response }
-import ./order { WordOrder, is_commonest_first }
+import ./order { Usage, WordOrder, is_commonest_first }
+import ./rarity { Rarity, renumbering_keeps_the_words }
 import ./recheck
 import ./similarity { WordSet }
 import ./store { Indexed, Snapshot, Writer }
@@ -38,8 +39,8 @@ pub fn run(edit writer: Writer, batch_size: Count, max_batches: Count?) {
       }
   }
 
-  // The words that it adds to the order end with the rarest, which sets start with and the index
-  // holds. They're counted in all the responses that were waiting.
+  // The words that it adds to the order end with the rarest, which the stored sets start with.
+  // They're counted in all the responses that were waiting.
   claim before Writer.commit_batch(so_far, batch, _) {
     last Snapshot.responses returned received
       and is_commonest_first(
@@ -65,15 +66,18 @@ pub fn run(edit writer: Writer, batch_size: Count, max_batches: Count?) {
   if writer.manifest.waiting() == 0 { return }
 
   waiting = responses[start.joined..].map(response => response.text[..])
-  var index = Index.new(start.threshold)
-  index.add_all(stored.sets)
+  usage = Usage.of(waiting)
 
   // The first batch commits the new words of all that's waiting. So a run that resumes finds none,
   // and the order doesn't depend on where the batches end.
-  var new_words = order.unranked_words(waiting)
+  var new_words = order.unranked_words(usage)
   order.add_all(new_words)
 
   proof exhaustive.an_index_stays_right(responses, stored.words, stored.sets, [], new_words)
+
+  rarity = Rarity.of(order.words, stored.sets, usage)
+  var index = Index.new(start.threshold)
+  index.add_all(rarity.renumbered(stored.sets))
 
   var batches = 0
   while index.sets.size < responses.size and batches != max_batches {
@@ -82,34 +86,42 @@ pub fn run(edit writer: Writer, batch_size: Count, max_batches: Count?) {
     invariant writer.manifest.index.joined == index.sets.size
     invariant writer.manifest.received == responses.size
     invariant writer.manifest.index.threshold == index.threshold
-    invariant index.sets == stored.sets + writer.added_sets
+    invariant rarity.renumbers(stored.sets + writer.added_sets, index.sets)
     invariant order.words == stored.words + writer.added_words + new_words
-    invariant is_index_of(responses, order.words, index.sets)
+    invariant is_index_of(responses, order.words, stored.sets + writer.added_sets)
 
     first = index.sets.size
-    sets = index_next(edit index, order, responses, batch_size)
-    matches = matches_from(index, first, proof_only(responses), proof_only(order.words))
+    sets = index_next(edit index, order, rarity, responses, batch_size)
+    spec ranked = stored.sets + writer.added_sets + sets
+    proof renumbering_keeps_the_words(rarity, responses, order.words, ranked, index.sets)
+    spec numbered_words = rarity.arranged(order.words)
+    matches = matches_from(index, first, proof_only(responses), proof_only(numbered_words))
     writer.commit_batch(Indexed { words: replace(edit new_words, []), sets }, matches)
     batches += 1
   }
 }
 
-// Adds at most `count` more of the responses to the index, and returns their sets.
+// Adds at most `count` more of the responses to the index, and returns their sets to be stored.
 fn index_next(
   edit index: Index,
   order: WordOrder,
+  rarity: Rarity,
   responses: [Response],
   count: Count,
 ) -> List<WordSet> {
-  claim index.sets == old index.sets + result and index.threshold == old index.threshold
+  claim index.sets.size == old index.sets.size + result.size
+    and index.threshold == old index.threshold
   claim index.sets.size == min(old index.sets.size + count, responses.size)
-  claim if is_index_of(responses, order.words, old index.sets) {
-    is_index_of(responses, order.words, index.sets)
+  claim every earlier: List<WordSet> {
+    if is_index_of(responses, order.words, earlier) and rarity.renumbers(earlier, old index.sets) {
+      is_index_of(responses, order.words, earlier + result)
+        and rarity.renumbers(earlier + result, index.sets)
+    }
   }
 
   batch = responses[index.sets.size..].first_items(count)
   sets = parallel.map(batch, each => order.word_set(each.text) else panic("every word was ranked"))
-  index.add_all(sets)
+  index.add_all(rarity.renumbered(sets))
   sets
 }
 

@@ -1,7 +1,7 @@
 // The order of an index's words, from the commonest to the rarest.
 //
-// The join is exact under any order, as long as every response is sorted by the same one. Rarity
-// only makes it fast. So a word is ranked once, and later responses never move it.
+// The stored sets name their words by rank, and are sorted by it. So a word is ranked once, and
+// later responses never move it.
 import ./similarity { Rank, WordSet }
 import ./words
 
@@ -43,7 +43,9 @@ pub fn WordOrder.add_all(edit self, added: [Text]) {
   for word in added { @add(word) }
 }
 
-spec fn user_count(texts: [Str], word: Text) -> Int { texts.count(text => words.has(text, word)) }
+pub spec fn user_count(texts: [Str], word: Text) -> Int {
+  texts.count(text => words.has(text, word))
+}
 
 pub spec fn is_commonest_first(texts: [Str], listed: [Text]) -> Bool {
   every at in 1..listed.size {
@@ -51,36 +53,47 @@ pub spec fn is_commonest_first(texts: [Str], listed: [Text]) -> Bool {
   }
 }
 
-// Returns the words of these texts that have no rank yet, starting with those that the most texts
-// use. Ties are alphabetical, so the order of the texts makes no difference.
-pub fn WordOrder.unranked_words(self, texts: [Str]) -> List<Text> {
-  claim every word: Text {
-    result.has(word) == (user_count(texts, word) > 0 and not @words.has(word))
-  }
+// How many of some texts use each word.
+pub type Usage { pub readonly texts: [Str], users: Map<Text, Int> }
+  claim every _, count in @users { count > 0 }
+  claim every word: Text { (@users.get(word) else 0) == user_count(@texts, word) }
 
-  claim result.all_distinct(word => word)
-  claim is_commonest_first(texts, result)
+pub fn Usage.of(texts: [Str]) -> Usage {
+  claim result.texts == texts
 
   var users = Map<Text, Int>()
   for at, text in texts {
-    invariant every each, count in users { count > 0 and not @ranks.has(each) }
-    invariant every each: Text {
-      @ranks.has(each) or (users.get(each) else 0) == user_count(texts[..at], each)
-    }
+    invariant every _, count in users { count > 0 }
+    invariant every each: Text { (users.get(each) else 0) == user_count(texts[..at], each) }
 
     found = words.of(text)
     for word in found {
-      invariant every each, count in users { count > 0 and not @ranks.has(each) }
+      invariant every _, count in users { count > 0 }
       invariant every each: Text {
-        @ranks.has(each)
-          or (users.get(each) else 0)
-            == user_count(texts[..at], each) + Int(found.has(each) and not _rest.has(each))
+        (users.get(each) else 0)
+          == user_count(texts[..at], each) + Int(found.has(each) and not _rest.has(each))
       }
 
-      if not @ranks.has(word) { users.increment(word) }
+      users.increment(word)
     }
   }
 
+  Usage { texts, users }
+}
+
+pub fn Usage.users_of(self, word: Str) -> Int { @users.get(word) else 0 }
+
+// Returns the words of these texts that have no rank yet, starting with those that the most texts
+// use. Ties are alphabetical, so the order of the texts makes no difference.
+pub fn WordOrder.unranked_words(self, usage: Usage) -> List<Text> {
+  claim every word: Text {
+    result.has(word) == (user_count(usage.texts, word) > 0 and not @words.has(word))
+  }
+
+  claim result.all_distinct(word => word)
+  claim is_commonest_first(usage.texts, result)
+
+  users = usage.users.filter((word, _) => not @ranks.has(word))
   users.entry_list().sorted_by(entry => (-entry.value, entry.key[..])).map(entry => copy entry.key)
 }
 

@@ -1,5 +1,5 @@
 fn WordOrder.learn(edit self, texts: [Str]) {
-  for word in @unranked_words(texts) { @add(word) }
+  for word in @unranked_words(Usage.of(texts)) { @add(word) }
 }
 
 test "words are ranked by how many responses use them, and then alphabetically" {

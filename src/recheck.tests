@@ -1,3 +1,5 @@
+import ./order { Usage }
+
 // With so few words, two lists of them are often the same set.
 type Word = bus | fare | late
 
@@ -7,7 +9,7 @@ fn as_responses(texts: [List<Word>]) -> List<Response> {
 
 fn index_of(responses: [Response]) -> Indexed {
   var order = WordOrder.new()
-  order.add_all(order.unranked_words(responses.map(response => response.text[..])))
+  order.add_all(order.unranked_words(Usage.of(responses.map(response => response.text[..]))))
   sets = responses.map(response => order.word_set(response.text) else panic("they were ranked"))
   Indexed { words: order.words, sets }
 }
