@@ -209,6 +209,15 @@ test "a file with one bad row adds nothing" with scenarios {
   })
 }
 
+test "nor does one that repeats its heading row" with scenarios {
+  with_store(() => {
+    joined = "id,text\nA1,Keep it open\n\u{feff}ID,Text\nA2,Close it\n"
+    expect run_command("add s -", input: joined)
+      == CommandResult { exit_code: 1, stderr: "akin: line 3 repeats the heading row\n" }
+    expect output("responses s") == monday
+  })
+}
+
 test "whatever fails, a file is added whole or not at all" with scenarios {
   with_store(() => check_all_or_nothing("add s tuesday.csv", reads: ["status s", "responses s"]))
 }
