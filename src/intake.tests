@@ -1,5 +1,5 @@
-fn refusal(contents: Str) -> Text {
-  _ = parse(contents, "id", "text") catch e { return "{e}" }
+fn refusal(contents: Str, id_heading: Str = "id", text_heading: Str = "text") -> Text {
+  _ = parse(contents, id_heading, text_heading) catch e { return "{e}" }
   "accepted"
 }
 
@@ -17,6 +17,51 @@ test "a file that can't be read for certain is refused" {
   expect refusal("id,text\n ,a\n") == "line 2: the id is blank"
   expect refusal("id,text\n1,\"a\nb\"\n1,c\n") == "line 4: an earlier row has the id 1 too"
   expect refusal("id,text\n1,\"cut sh") == "a quote isn't closed, on line 2"
+}
+
+// How some program writes its files.
+data Dialect {
+  has_byte_order_mark: Bool,
+  has_capitals: Bool,
+  has_spaces: Bool,
+  has_quotes: Bool,
+  has_cr: Bool,
+  is_swapped: Bool,
+  has_third_column: Bool,
+}
+
+fn Dialect.file(self, rows: [(Str, Str)]) -> Text {
+  var file = if @has_byte_order_mark { Text("\u{feff}") } else { "" }
+  for (id, text) in rows {
+    var cells: List<Text> = if @is_swapped { [text, id] } else { [id, text] }
+    if @has_third_column { cells.push("date") }
+    for edit cell in cells {
+      if @has_capitals { cell = unicode.upper(cell) }
+      if @has_spaces { cell = " {cell} " }
+      if @has_quotes or cell.contains("\n") { cell = "\"{cell}\"" }
+    }
+
+    file.add(cells.join(",") + if @has_cr { "\r\n" } else { "\n" })
+  }
+
+  file
+}
+
+test "two files that are run together are refused at the second's headings" (
+  first: Dialect,
+  second: Dialect,
+) {
+  for (id, text) in [("id", "text"), ("réf", "your\nview")] {
+    start = first.file([(id, text), ("a1", "Keep it\nopen")])
+    contents = start + second.file([(id, text), ("a2", "Close it")])
+    expect refusal(contents, id, text) == "line {start.count("\n") + 1} repeats the heading row"
+  }
+}
+
+test "a row that hasn't both of its own file's headings is a response" (dialect: Dialect) {
+  for row in [("ref", "no"), ("a1", "view"), ("ref", "ref"), ("view", "view"), ("id", "text")] {
+    expect parse(dialect.file([("ref", "view"), row]), "ref", "view").size == 1
+  }
 }
 
 test "any text is read back as it was written" (texts: List<Text>) {

@@ -199,6 +199,25 @@ test "an exact export adds nothing to its store, and gives an empty one the same
   })
 }
 
+// Such a response can come from a file with other headings, or from an earlier release.
+test "that holds even for a response that reads like the export's headings" with scenarios {
+  row = each("id,text", "Text, ID ", "\u{feff}id,text", "id,\"text\n\"")
+  with_store(() => {
+    write_file("in.csv", "ref,view\nzoe,\"No\nroad\"\n{row}\n")
+    _ = output("add s in.csv --id-column ref --text-column view")
+    export = output("responses s --exact")
+    write_file("export.csv", export)
+    expect output("add s export.csv") == "0 added, 5 already stored, 5 in all\n"
+
+    _ = output("init empty")
+    write_file("both.csv", export + tuesday)
+    expect_refusal("add empty both.csv", "line {export.count("\n") + 1} repeats the heading row")
+    _ = output("add empty export.csv")
+    expect scenarios.main_host()
+      .run_function(() => { store.responses_in("empty") == store.responses_in("s") })
+  })
+}
+
 test "a file with one bad row adds nothing" with scenarios {
   with_store(() => {
     write_file("changed.csv", "id,text\nzoe,Hello\nbob,Build two\n")
