@@ -11,6 +11,11 @@
    moves, and no stored set or pair is made again. But each join chooses the words that it searches
    by, in memory, from how rare they are by then. If the fixed order chose them, a long footer could
    be all that a response is searched by, and the join would have to compare it with every other.
+3. Should an exact export still be accepted if one of its responses reads like its headings? A store
+   can have one from an earlier release, or from a file with other headings. The ticket refuses any
+   such row, but rule 9 needs it back, and is kept. So the export quotes that row's id, as in
+   `"id",text`, and `add` accepts a row that's spelled just so, in a file that starts as an export
+   does. A real heading row that's spelled that way would be stored too.
 
 ## Rules that must always hold
 1. The pairs are exactly those that comparing every response with every other would find. None is
@@ -70,7 +75,8 @@
 - Quotes guard against formulas too. Once a cell needs them for that, `passages` and `campaigns` quote
   the rest of its row, and the other reports all of it.
 - `responses --exact` quotes a cell just if it has a comma, a quote, a CR or an LF, or starts with a
-  byte-order mark, which a reader might otherwise drop.
+  byte-order mark, which a reader might otherwise drop. It also quotes the id of a response that
+  reads like the headings.
 - Control characters are printed as they're stored, even to a terminal.
 - Bytes after the committed end of a log aren't damage, since a killed command can leave them.
 - A command keeps to the store that it opened, even if that's renamed or a link to it is changed.

@@ -64,6 +64,16 @@ test "a row that hasn't both of its own file's headings is a response" (dialect:
   }
 }
 
+test "no other mistake in a file is put down to its headings" {
+  pieces = ["", "a", ",", "\"", "\r", "\n", "\u{feff}"]
+  var files: List<Text> = ["id,text\n"]
+  for _ in 0..5 {
+    files = files.flat_map(file => pieces.map(piece => file + piece))
+  }
+
+  for file in files { expect not refusal(file).contains("heading") }
+}
+
 test "any text is read back as it was written" (texts: List<Text>) {
   responses = List.filled_by(texts.size, at => Response { id: "{at}", text: texts[at] })
   var writer = csv.Writer.for_programs(',')

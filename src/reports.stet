@@ -6,6 +6,7 @@ import error
 import io
 import ./campaigns { Campaigns }
 import ./distinctive
+import ./export
 import ./groups { Grouping, are_linked, has_only_merged, no_group_crosses }
 import ./index { Match }
 import ./intake { Response }
@@ -65,22 +66,12 @@ pub fn print_responses(responses: [Response]) {
 pub fn export_responses(responses: [Response]) {
   // It prints every response in order, and adds only CSV's own quoting.
   claim if succeeds {
-    io.printed()
-      == "id,text\n" + responses.flat_map(response => {
-        csv.format_cell(response.id, false, ',')
-          + ","
-          + csv.format_cell(response.text, false, ',')
-          + "\n"
-      })
+    io.printed() == "id,text\n" + responses.flat_map(response => export.as_csv(response))
   }
 
   io.with_stdout(print => {
-    print("id,text\n")
-    for response in responses {
-      var row = ""
-      csv.add_exact_row(edit row, [response.id, response.text], ',', :lf)
-      print(row)
-    }
+    print(export.heading_row)
+    for response in responses { print(export.row(response)) }
   })
 }
 
