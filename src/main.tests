@@ -760,10 +760,14 @@ test "a letter that's refused changes nothing" with scenarios {
     expect_refusal("add-letter s '' road.txt", "the name is blank")
     expect_refusal("add-letter s ' ' road.txt", "the name is blank")
     write_file("latin.txt", concat(["Keep our caf", [0xe9]]))
-    expect_refusal(
-      "add-letter s Library latin.txt",
-      "the letter isn't UTF-8, so save it as UTF-8 text",
-    )
+    write_file("wide.txt", "Keep it open.\n".bytes.flat_map(byte => [byte, 0]))
+    for file in ["latin.txt", "wide.txt"] {
+      expect_refusal(
+        "add-letter s Library {file}",
+        "the letter isn't UTF-8, so save it as UTF-8 text",
+      )
+    }
+
     write_file("short.txt", "No vans!")
     expect_refusal("add-letter s Library short.txt", "a letter needs at least 3 words")
     expect_refusal("remove-letter s ' '", "the name is blank")
