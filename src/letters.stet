@@ -14,6 +14,9 @@ pub Change is Bytes
 
 // Returns the change that stores what a file holds.
 pub fn addition(name: Str, contents: [u8]) -> Change {
+  // It takes only UTF-8 text. In UTF-16 or UTF-32, every space and stop has a zero byte.
+  claim if succeeds { contents.utf8() is not none and not contents.has(0) }
+
   key = stored_name(name)
   file = contents.utf8() else fail error.other("the letter isn't UTF-8, so save it as UTF-8 text")
   text = unicode.trim(file.trim_prefix("\u{feff}"))
