@@ -18,7 +18,10 @@ pub fn addition(name: Str, contents: [u8]) -> Change {
   claim if succeeds { contents.utf8() is not none and not contents.has(0) }
 
   key = stored_name(name)
-  file = contents.utf8() else fail error.other("the letter isn't UTF-8, so save it as UTF-8 text")
+  if contents.utf8() is not some(file) or contents.has(0) {
+    fail error.other("the letter isn't UTF-8, so save it as UTF-8 text")
+  }
+
   text = unicode.trim(file.trim_prefix("\u{feff}"))
   if phrases.of(text).is_empty() {
     fail error.other("a letter needs at least {phrases.word_count} words")

@@ -776,6 +776,23 @@ test "a letter that's refused changes nothing" with scenarios {
   })
 }
 
+// Stores a letter as an earlier release did, even if it has a NUL.
+fn store_unchecked(name: Str, letter: Str) {
+  _ = scenarios.main_host().run_function(() => store.change_letters("s", :put(name, letter)))
+}
+
+test "a letter that was stored with NULs can be replaced or removed" with scenarios {
+  (change, left) = each(
+    ("add-letter s Wide road.txt", "Wide,1,0,{road}\n,2,2,\n"),
+    ("remove-letter s Wide", Text(",3,3,\n")),
+  )
+  with_store(() => {
+    store_unchecked("Wide", "N\u{0}o\u{0}t\u{0}")
+    _ = output(change)
+    expect output("campaigns s") == "campaign,responses,with_own_text,letter\n{left}"
+  })
+}
+
 const without_letters = ["status s", "responses s", "pairs s", "groups s", "words s"]
 
 test "letters change no other report, and outlast the other commands" with scenarios {
@@ -867,7 +884,12 @@ test "passages and campaigns mark a text just as responses does" (pieces: List<P
     _ = run_command("add s -", input: "id,text\nann,{quoted(text)}\n")
     marked = csv.rows(output("responses s"), ',')[1][1]
     expect csv.rows(output("passages s"), ',')[1][4] == marked
-    _ = run_command("add-letter s Letter -", input: "\u{feff}{text}")
+    added = run_command("add-letter s Letter -", input: "\u{feff}{text}")
+    if text.contains("\u{0}") {
+      expect added.exit_code == 1
+      store_unchecked("Letter", text)
+    }
+
     expect csv.rows(output("campaigns s"), ',')[1][3] == marked
   })
 }
