@@ -1,17 +1,11 @@
 # Notes
 
 ## Open questions
-1. Is a slower report acceptable when a large store tries a figure below its own? The ticket asks for
-   about the usual time. That holds for a higher figure, and for a lower one on 20,000 responses.
-   But a lower figure's pairs aren't stored, and on 100,000 responses, finding them makes a report
-   take 1.5 to 5 s in place of 0.5 to 1.5 s. Storing them would make every join slower and every
-   store larger, so they're found afresh. A store that's joined at the lowest figure of interest
-   has no such delay.
-2. Does the fixed word order bind only what's stored? That's how it's read here. No stored word
+1. Does the fixed word order bind only what's stored? That's how it's read here. No stored word
    moves, and no stored set or pair is made again. But each join chooses the words that it searches
    by, in memory, from how rare they are by then. If the fixed order chose them, a long footer could
    be all that a response is searched by, and the join would have to compare it with every other.
-3. Should an exact export still be accepted if one of its responses reads like its headings? A store
+2. Should an exact export still be accepted if one of its responses reads like its headings? A store
    can have one from an earlier release, or from a file with other headings. The ticket refuses any
    such row, but rule 9 needs it back, and is kept. So the export quotes that row's id, as in
    `"id",text`, and `add` accepts a row that's spelled just so, in a file that starts as an export
@@ -56,9 +50,9 @@
   of the members do. In a group of one, that's all of the response's words.
 - A response with no words is counted, and pairs with nothing, not even with another like it.
 - A word is a run of letters and digits, with any apostrophes inside it. Case, invisible characters
-  and the way a letter is encoded make no difference, but accents on letters do. A hyphen or a
-  zero-width space separates words. Case follows Unicode's default rules, so Turkish ı and İ don't
-  match I and i.
+  and the encodings that Unicode treats as the same make no difference, but accents on letters do. A
+  hyphen or a zero-width space separates words. Case follows Unicode's default rules, so Turkish ı
+  and İ don't match I and i.
 - ™ and ℠ separate words, as ® does. A fraction that's one character is read as if it had a space on
   each side, so 1½ has the words of 1 1/2. Any other sign that stands for letters or digits is read
   as those, so CO₂ matches CO2.
