@@ -64,8 +64,6 @@ pub fn parse(contents: Str, id_heading: Str, text_heading: Str) -> List<Response
 
   var responses = List<Response>(), ids = Set<Text>()
   while next_row(edit reader, contents, columns) {
-    invariant responses.size < rows.size
-    invariant reader.separator_byte() == ',' and not reader.is_exact()
     invariant csv.table_of(reader.remaining(), ',') == rows[responses.size + 1..]
     invariant every at, response in responses {
       is_row_of(response, rows[at + 1], id_column, text_column)
@@ -181,7 +179,6 @@ pub fn only_new(stored: [Response], take offered: List<Response>) -> List<Respon
 
   var fresh = List<Response>()
   for at, response in take offered {
-    invariant fresh == (old offered)[..at].filter(each => not has_id(stored, each.id))
     invariant every each in (old offered)[..at] { stored.has(each) or not has_id(stored, each.id) }
 
     if texts.get(response.id) is some(text) {

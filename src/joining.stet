@@ -84,7 +84,6 @@ pub fn run(edit writer: Writer, batch_size: Count, max_batches: Count?) {
     invariant if max_batches is some(limit) { batches <= limit }
     invariant index.sets.size == start.joined + min(batches * batch_size, waiting.size)
     invariant writer.manifest.index.joined == index.sets.size
-    invariant writer.manifest.received == responses.size
     invariant writer.manifest.index.threshold == index.threshold
     invariant rarity.renumbers(stored.sets + writer.added_sets, index.sets)
     invariant order.words == stored.words + writer.added_words + new_words

@@ -156,7 +156,7 @@ pub simd fn Counts.above(self, other: Counts) -> Lanes {
     // Both are padded with zeros to the same length.
     count = max(@digits.size, other.digits.size)
     ignores_leading_zeros(@digits, count, lane)
-    ignores_leading_zeros(other.digits, count, lane)
+    ignores_leading_zeros(other.digits, count, lane)  // Either may be the shorter.
     low_digits_break_ties(0, 0, @digits, other.digits, count, lane)
   }
 

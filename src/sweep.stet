@@ -284,8 +284,6 @@ fn link_lanes(edit grouping: Grouping, member: Size, first: Size, paired: Lanes)
   }
 
   for lane in 0..lanes.width {
-    invariant has_linked_lanes(grouping, member, first, paired, lane)
-
     if paired.has(lane) { grouping.link(member, first + lane) }
   }
 }

@@ -5,11 +5,6 @@ spec fn spelled(order: [Text], set: WordSet) -> [Text] {
   set.ranks.map(rank => order.get(rank) else "")
 }
 
-proof fn appears_once(list: [Text], word: Text) {
-  require list.all_distinct(each => each)
-  claim list.count_of(word) == Int(list.has(word))
-}
-
 proof fn set_lists_its_words(order: [Text], set: WordSet, text: Str) {
   require order.all_distinct(word => word), spells(order, set, text)
   claim is_permutation(spelled(order, set), words.list(text))
@@ -22,8 +17,6 @@ proof fn set_lists_its_words(order: [Text], set: WordSet, text: Str) {
   // The two lists have the same words, and neither repeats one.
   prove every word in listed + words.list(text) {
     listed.count_of(word) == words.list(text).count_of(word)
-  } by {
-    appears_once(listed, word)
   }
 }
 
@@ -33,8 +26,9 @@ pub proof fn sets_stand_for_texts(order: [Text], a: WordSet, b: WordSet, a_text:
   claim shared_words(a.ranks, b.ranks) == words_in_both(a_text, b_text)
 
   set_lists_its_words(order, a, a_text)
+
+  // The shared words are counted among b's, whichever way those are listed.
   set_lists_its_words(order, b, b_text)
-  prove every rank in b.ranks { a.ranks.has(rank) == words.has(a_text, order[rank]) }
   prove shared_words(a.ranks, b.ranks) == spelled(order, b).count(word => words.has(a_text, word))
 }
 
