@@ -1276,3 +1276,50 @@ test "one that's refused doesn't even clear up after a reindex that was killed" 
     expect_kept_apart(write.arguments, "s", "t", linked)
   })
 }
+
+test "a file with other headings is joined in batches, tried at a lower figure and exported"
+    with scenarios {
+  file = """
+    View,Date,Ref
+    Please keep our town library open on Sundays for families.,1 May,R1
+    Please keep our library open on Sundays for families.,1 May, @bob\u{20}
+    text,2 May,id
+    Please keep our village library open on Sundays for families.,2 May,R4
+    Please keep our village hall open on Sundays for families.,3 May,R5
+
+    """
+
+  export = """
+    id,text
+    R1,Please keep our town library open on Sundays for families.
+    @bob,Please keep our library open on Sundays for families.
+    "id",text
+    R4,Please keep our village library open on Sundays for families.
+    R5,Please keep our village hall open on Sundays for families.
+
+    """
+
+  with_tool(() => {
+    expect output("init s --threshold 90") == ""
+    write_file("in.csv", file)
+    expect output("add s in.csv --id-column ref --text-column view")
+      == "5 added, 0 already stored, 5 in all\n"
+    expect output("join s --batch-size 2 --max-batches 1") == "2 joined, 3 waiting, 1 pair\n"
+    expect output("status s")
+      == "threshold: 90%\nreceived: 5\njoined: 2\nwaiting: 3\nwords: 13\npairs: 1\n"
+    expect output("join s") == "5 joined, 0 waiting, 2 pairs\n"
+    expect output("pairs s --threshold 72") == """
+      earlier,later,shared,combined,percent
+      "R1","'@bob","9","10","90"
+      R1,R4,9,11,81
+      "'@bob","R4","9","10","90"
+      "'@bob","R5","8","11","72"
+      R4,R5,9,11,81
+
+      """
+
+    expect output("responses s --exact") == export
+    expect run_command("add s -", input: "{export}R6,Close it.\n")
+      == CommandResult { stdout: "1 added, 5 already stored, 6 in all\n" }
+  })
+}
