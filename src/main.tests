@@ -617,12 +617,12 @@ test "a repair takes its turn with another command" (other: Concurrent) with sce
 
 // The first release wrote these files, and had joined three of their four responses. Don't make
 // them again, since the other tests only read what the same build wrote.
-const earlier_store = embed "golden/"
+const first_release = embed "../old_stores/first_release/"
 
 test "a store from an earlier release keeps its responses, and its join resumes" with scenarios {
   with_tool(() => {
     _ = output("init s")
-    for (name, contents) in earlier_store { write_file("s/{name}", contents) }
+    for (name, contents) in first_release { write_file("s/{name}", contents) }
     expect output("responses s") == """
       id,text
       ann,"Don’t close our Café, it is well-used"
@@ -648,12 +648,12 @@ test "a store from an earlier release keeps its responses, and its join resumes"
 }
 
 // The first release joined ann's "Dit is ŉ slegte plan" here, and split it into other words.
-const outdated_store = embed "outdated/"
+const afrikaans_joined = embed "../old_stores/afrikaans_joined/"
 
 test "an index that split its texts differently is refused until it's made again" with scenarios {
   with_tool(() => {
     _ = output("init s")
-    for (name, contents) in outdated_store { write_file("s/{name}", contents) }
+    for (name, contents) in afrikaans_joined { write_file("s/{name}", contents) }
     message = "the index doesn't match how this version splits words, so run `akin reindex`"
     for command in ["join", "pairs", "groups", "words"] { expect_refusal("{command} s", message) }
     for command in trials { expect_refusal(command, message) }
@@ -670,15 +670,15 @@ test "an index that split its texts differently is refused until it's made again
 
 // The release that read Badge™ as badgetm wrote these, from "Cut CO₂ by ½", "Blue Badge™ for 1½
 // hours" and "Blue Badge for 1 1/2 hours". In the second store, it had only joined the first.
-const signs_joined = embed "signs_joined/"
-const signs_waiting = embed "signs_waiting/"
+const trademark_joined = embed "../old_stores/trademark_joined/"
+const trademark_waiting = embed "../old_stores/trademark_waiting/"
 
 test "an older store needs a new index only if it has joined a word that a sign made up"
     with scenarios {
   with_tool(() => {
     for name in ["joined", "waiting"] { _ = output("init {name}") }
-    for (name, contents) in signs_joined { write_file("joined/{name}", contents) }
-    for (name, contents) in signs_waiting { write_file("waiting/{name}", contents) }
+    for (name, contents) in trademark_joined { write_file("joined/{name}", contents) }
+    for (name, contents) in trademark_waiting { write_file("waiting/{name}", contents) }
 
     message = "the index doesn't match how this version splits words, so run `akin reindex`"
     for command in ["join", "pairs", "groups", "words"] {
