@@ -30,6 +30,7 @@ fn with_tool(scene: fn()) {
   files: List<(Str, [u8])> = [
     ("monday.csv", monday),
     ("tuesday.csv", tuesday),
+    ("late.csv", "id,text\nfay,Build a bypass\n"),
     ("library.txt", library),
     ("road.txt", road),
   ]
@@ -53,8 +54,17 @@ fn output(arguments: Str) -> Text {
   finished.stdout
 }
 
-fn expect_refusal(arguments: Str, message: Str) {
-  expect run_command(arguments) == CommandResult { exit_code: 1, stderr: "akin: {message}\n" }
+fn expect_refusal(arguments: Str, message: Str, input: Str = "") {
+  expect run_command(arguments, input)
+    == CommandResult { exit_code: 1, stderr: "akin: {message}\n" }
+}
+
+fn advises_join(joined: Int, received: Int) -> Text {
+  "only {joined} of {received} responses are joined, so run `akin join` first"
+}
+
+fn advises_backup(file: Str) -> Text {
+  "\"{file}\" is damaged or missing, so restore the store from a backup"
 }
 
 test "a store keeps its threshold" with scenarios {
@@ -110,10 +120,7 @@ test "a missing or damaged manifest is reported" with scenarios {
     )
     _ = output("init s")
     write_file("s/manifest", "")
-    expect_refusal(
-      "status s",
-      `"s/manifest" is damaged or missing, so restore the store from a backup`,
-    )
+    expect_refusal("status s", advises_backup("s/manifest"))
   })
 }
 
@@ -231,8 +238,7 @@ test "a file with one bad row adds nothing" with scenarios {
 test "nor does one that repeats its heading row" with scenarios {
   with_store(() => {
     joined = "id,text\nA1,Keep it open\n\u{feff}ID,Text\nA2,Close it\n"
-    expect run_command("add s -", input: joined)
-      == CommandResult { exit_code: 1, stderr: "akin: line 3 repeats the heading row\n" }
+    expect_refusal("add s -", "line 3 repeats the heading row", input: joined)
     expect output("responses s") == monday
   })
 }
@@ -281,7 +287,7 @@ test "a join that was stopped resumes, and until then there's no report" with sc
   with_store(() => {
     _ = output("add s tuesday.csv")
     expect output("join s --batch-size 2 --max-batches 2") == "4 joined, 1 waiting, 2 pairs\n"
-    expect_refusal("pairs s", "only 4 of 5 responses are joined, so run `akin join` first")
+    expect_refusal("pairs s", advises_join(4, 5))
     _ = output("join s")
     expect output("pairs s") == week_of_pairs
   })
@@ -300,7 +306,7 @@ test "a later response extends a group, and every response has one" with scenari
   with_store(() => {
     _ = output("join s")
     _ = output("add s tuesday.csv")
-    expect_refusal("groups s", "only 3 of 5 responses are joined, so run `akin join` first")
+    expect_refusal("groups s", advises_join(3, 5))
     _ = output("join s")
     expect output("groups s") == "group,size,id\n1,3,ann\n1,3,cat\n1,3,dan\n2,1,bob\n3,1,eve\n"
   })
@@ -309,7 +315,7 @@ test "a later response extends a group, and every response has one" with scenari
 test "distinctive words are listed by group" with scenarios {
   with_store(() => {
     _ = output("add s tuesday.csv")
-    expect_refusal("words s", "only 0 of 5 responses are joined, so run `akin join` first")
+    expect_refusal("words s", advises_join(0, 5))
     _ = output("join s")
     expect output("words s --top 2") == """
       group,id,count,words
@@ -356,7 +362,6 @@ test "two commands at once act as if one ran after the other" (
   has_waiting: Bool,
 ) with scenarios {
   with_store(() => {
-    write_file("late.csv", "id,text\nfay,Build a bypass\n")
     _ = output("join s")
     if has_waiting { _ = output("add s tuesday.csv") }
     check_concurrent(first.arguments, second.arguments, reads: ["status s", "pairs s"])
@@ -422,21 +427,28 @@ test "a join of many batches survives kills, power cuts and a failing disk" with
   })
 }
 
-type Damage = first_byte | last_byte | cut_short | emptied
+// A position wraps round the file, so -1 is that of its last byte.
+type Damage = removed | cut(i16) | flipped(i16) | overwritten(List<u8>) | extended(List<u8>)
 
-fn spoil(file: Str, damage: Damage) {
-  var contents = read_file_bytes(file) else panic("join wrote it")
+const damage_at_the_ends: List<Damage> = [:flipped(0), :flipped(-1), :cut(0), :cut(-1)]
+
+// Returns whether the file has lost any of what it held.
+fn inflict(damage: Damage, file: Str) -> Bool {
+  sound = read_file_bytes(file) else panic("a command wrote it")
   match damage {
-    :first_byte => contents[0] ^= 1
-    :last_byte => contents[contents.size - 1] ^= 1
-    :cut_short => contents.truncate(contents.size - 1)
-    :emptied => contents.clear()
+    :removed => remove_file(file)
+    :cut(position) => write_file(file, sound[..Int(position).floor_mod(sound.size)])
+    :flipped(position) => {
+      var contents = copy sound
+      contents[Int(position).floor_mod(sound.size)] ^= 1
+      write_file(file, contents)
+    }
+    :overwritten(junk) => write_file(file, junk)
+    :extended(junk) => write_file(file, sound + junk)
   }
 
-  write_file(file, contents)
+  not (read_file_bytes(file) is some(left) and left.starts_with(sound))
 }
-
-const store_files = ["s/manifest", "s/responses.log", "s/words-1.log", "s/pairs-1.log"]
 
 // These try a figure below the store's, its own, and one above it.
 const trials: List<Text> = ["pairs", "groups", "words"].flat_map(report => {
@@ -456,28 +468,28 @@ const needing_the_letters = [
 test "every command refuses damaged responses or a damaged manifest, and changes nothing"
     with scenarios {
   file = each("s/manifest", "s/responses.log")
-  damage = each(Damage.all)
+  damage = each(damage_at_the_ends)
   is_index_damaged_too = each(false, true)
   with_store(() => {
     _ = output("join s --batch-size 2")
-    spoil(file, damage)
-    if is_index_damaged_too { spoil("s/words-1.log", damage) }
-    before = store_files.map(name => read_file_bytes(name))
+    expect inflict(damage, file)
+    if is_index_damaged_too { expect inflict(damage, "s/words-1.log") }
+    before = files_in("s")
 
-    message = "\"{file}\" is damaged or missing, so restore the store from a backup"
+    message = advises_backup(file)
     for command in needing_the_index { expect_refusal(command, message) }
     for command in ["responses s", "reindex s"] { expect_refusal(command, message) }
     for command in needing_the_letters { expect_refusal(command, message) }
-    expect store_files.map(name => read_file_bytes(name)) == before
+    expect files_in("s") == before
   })
 }
 
 test "every command that needs the index refuses a damaged one" with scenarios {
   file = each("s/words-1.log", "s/pairs-1.log")
-  damage = each(Damage.all)
+  damage = each(damage_at_the_ends)
   with_store(() => {
     _ = output("join s --batch-size 2")
-    spoil(file, damage)
+    expect inflict(damage, file)
     expect_reindex_advised(file)
     expect output("responses s") == monday
     expect output("reindex s") == "0 joined, 3 waiting, 0 pairs\n"
@@ -531,29 +543,9 @@ test "signs, an exact export and a repair work together" with scenarios {
   })
 }
 
-type Mishap = removed | cut(u8) | flipped(u8) | overwritten(List<u8>) | extended(List<u8>)
-
-// Returns whether the file has lost any of what it held.
-fn inflict(mishap: Mishap, file: Str) -> Bool {
-  sound = read_file_bytes(file) else panic("join wrote it")
-  match mishap {
-    :removed => remove_file(file)
-    :cut(size) => write_file(file, sound[..Int(size) % sound.size])
-    :flipped(position) => {
-      var contents = copy sound
-      contents[Int(position) % sound.size] ^= 1
-      write_file(file, contents)
-    }
-    :overwritten(junk) => write_file(file, junk)
-    :extended(junk) => write_file(file, sound + junk)
-  }
-
-  not (read_file_bytes(file) is some(left) and left.starts_with(sound))
-}
-
 test "whatever befalls an index, reindex and join give an undamaged store's reports" (
-  to_words: Mishap?,
-  to_pairs: Mishap?,
+  to_words: Damage?,
+  to_pairs: Damage?,
   batches: Few,
   threshold: Percent?,
 ) with scenarios {
@@ -566,7 +558,7 @@ test "whatever befalls an index, reindex and join give an undamaged store's repo
 
     var damaged = List<Str>()
     for (file, fate) in [("s/words-1.log", to_words), ("s/pairs-1.log", to_pairs)] {
-      if fate is some(mishap) and inflict(mishap, file) { damaged.push(file) }
+      if fate is some(damage) and inflict(damage, file) { damaged.push(file) }
     }
 
     if damaged.first() is some(file) { expect_reindex_advised(file) }
@@ -608,21 +600,32 @@ test "a repair survives kills, power cuts and a failing disk" with scenarios {
 
 test "a repair takes its turn with another command" (other: Concurrent) with scenarios {
   with_store(() => {
-    write_file("late.csv", "id,text\nfay,Build a bypass\n")
     _ = output("join s")
     write_file("s/pairs-1.log", "junk")
     check_concurrent("reindex s", other.arguments, reads: ["status s", "responses s"])
   })
 }
 
-// The first release wrote these files, and had joined three of their four responses. Don't make
-// them again, since the other tests only read what the same build wrote.
+// Don't make these stores again, since the other tests only read what the same build wrote.
+fn install(files: [(Str, [u8])], folder: Str) {
+  _ = output("init {folder}")
+  for (name, contents) in files { write_file("{folder}/{name}", contents) }
+}
+
+const outdated = "the index doesn't match how this version splits words, so run `akin reindex`"
+
+fn expect_outdated(folder: Str) {
+  for command in ["join", "pairs", "groups", "words"] {
+    expect_refusal("{command} {folder}", outdated)
+  }
+}
+
+// The first release had joined three of these four responses.
 const first_release = embed "../old_stores/first_release/"
 
 test "a store from an earlier release keeps its responses, and its join resumes" with scenarios {
   with_tool(() => {
-    _ = output("init s")
-    for (name, contents) in first_release { write_file("s/{name}", contents) }
+    install(first_release, "s")
     expect output("responses s") == """
       id,text
       ann,"Don’t close our Café, it is well-used"
@@ -652,15 +655,13 @@ const afrikaans_joined = embed "../old_stores/afrikaans_joined/"
 
 test "an index that split its texts differently is refused until it's made again" with scenarios {
   with_tool(() => {
-    _ = output("init s")
-    for (name, contents) in afrikaans_joined { write_file("s/{name}", contents) }
-    message = "the index doesn't match how this version splits words, so run `akin reindex`"
-    for command in ["join", "pairs", "groups", "words"] { expect_refusal("{command} s", message) }
-    for command in trials { expect_refusal(command, message) }
+    install(afrikaans_joined, "s")
+    expect_outdated("s")
+    for command in trials { expect_refusal(command, outdated) }
 
     write_file("copy.csv", "id,text\nbob,Dit is ŉ slegte plan\n")
     _ = output("add s copy.csv")
-    expect_refusal("join s", message)
+    expect_refusal("join s", outdated)
 
     _ = output("reindex s")
     _ = output("join s")
@@ -676,15 +677,9 @@ const trademark_waiting = embed "../old_stores/trademark_waiting/"
 test "an older store needs a new index only if it has joined a word that a sign made up"
     with scenarios {
   with_tool(() => {
-    for name in ["joined", "waiting"] { _ = output("init {name}") }
-    for (name, contents) in trademark_joined { write_file("joined/{name}", contents) }
-    for (name, contents) in trademark_waiting { write_file("waiting/{name}", contents) }
-
-    message = "the index doesn't match how this version splits words, so run `akin reindex`"
-    for command in ["join", "pairs", "groups", "words"] {
-      expect_refusal("{command} joined", message)
-    }
-
+    install(trademark_joined, "joined")
+    install(trademark_waiting, "waiting")
+    expect_outdated("joined")
     _ = output("reindex joined")
 
     for name in ["joined", "waiting"] {
@@ -738,10 +733,6 @@ fn with_letter(scene: fn()) {
   })
 }
 
-fn files_of_store() -> List<List<u8>?> {
-  store_files.map(name => read_file_bytes(name)) + [read_file_bytes("s/letters.log")]
-}
-
 test "letters are stored, replaced and removed by their exact names" with scenarios {
   with_letter(() => {
     expect output("add-letter s library road.txt") == "2 letters\n"
@@ -756,7 +747,7 @@ test "letters are stored, replaced and removed by their exact names" with scenar
 
 test "a letter that's refused changes nothing" with scenarios {
   with_letter(() => {
-    before = files_of_store()
+    before = files_in("s")
     expect_refusal("add-letter s '' road.txt", "the name is blank")
     expect_refusal("add-letter s ' ' road.txt", "the name is blank")
     write_file("latin.txt", concat(["Keep our caf", [0xe9]]))
@@ -772,7 +763,7 @@ test "a letter that's refused changes nothing" with scenarios {
     expect_refusal("add-letter s Library short.txt", "a letter needs at least 3 words")
     expect_refusal("remove-letter s ' '", "the name is blank")
     expect_refusal("remove-letter s LIBRARY", "no letter is named LIBRARY")
-    expect files_of_store() == before
+    expect files_in("s") == before
   })
 }
 
@@ -809,17 +800,16 @@ test "letters change no other report, and outlast the other commands" with scena
 }
 
 test "damaged letters stop just the commands that use them" with scenarios {
-  damage = each(Damage.all)
+  damage = each(damage_at_the_ends)
   with_letter(() => {
     reports = without_letters.map(command => output(command))
-    spoil("s/letters.log", damage)
+    expect inflict(damage, "s/letters.log")
     for command in ["reindex s", "join s"] { _ = output(command) }
     expect without_letters.map(command => output(command)) == reports
 
-    before = files_of_store()
-    message = `"s/letters.log" is damaged or missing, so restore the store from a backup`
-    for command in needing_the_letters { expect_refusal(command, message) }
-    expect files_of_store() == before
+    before = files_in("s")
+    for command in needing_the_letters { expect_refusal(command, advises_backup("s/letters.log")) }
+    expect files_in("s") == before
   })
 }
 
@@ -1031,21 +1021,21 @@ test "a change to the letters takes its turn with any other command" with scenar
   )
   (first, second) = each((change, other), (other, change))
   with_letter(() => {
-    write_file("late.csv", "id,text\nfay,Build a bypass\n")
     _ = output("add s tuesday.csv")
     check_concurrent(first, second, reads: ["campaigns s", "status s"])
   })
 }
 
 test "whatever befalls the letters, they're reported as they were stored or not at all" (
-  mishap: Mishap,
+  damage: Damage,
 ) with scenarios {
   with_letter(() => {
     _ = output("add-letter s Road road.txt")
     sound = output("campaigns s")
-    if inflict(mishap, "s/letters.log") {
-      message = `"s/letters.log" is damaged or missing, so restore the store from a backup`
-      for command in needing_the_letters { expect_refusal(command, message) }
+    if inflict(damage, "s/letters.log") {
+      for command in needing_the_letters {
+        expect_refusal(command, advises_backup("s/letters.log"))
+      }
     } else {
       expect output("campaigns s") == sound
     }
@@ -1102,9 +1092,9 @@ test "trying a threshold changes no file, and the store's own changes no report"
   with_tool(() => {
     _ = output("init s --threshold {threshold}")
     for command in ["add s monday.csv", "add s tuesday.csv", "join s"] { _ = output(command) }
-    before = files_of_store()
+    before = files_in("s")
     for command in trials { _ = output(command) }
-    expect files_of_store() == before
+    expect files_in("s") == before
 
     for report in ["pairs", "groups", "words"] {
       expect output("{report} s --threshold {threshold}") == output("{report} s")
@@ -1116,9 +1106,7 @@ test "no threshold can be tried while responses are waiting" with scenarios {
   with_store(() => {
     _ = output("join s")
     _ = output("add s tuesday.csv")
-    for command in trials {
-      expect_refusal(command, "only 3 of 5 responses are joined, so run `akin join` first")
-    }
+    for command in trials { expect_refusal(command, advises_join(3, 5)) }
   })
 }
 
@@ -1127,7 +1115,6 @@ test "a trial sees the store as it was before another command, or after it" (
   tried: Percent,
 ) with scenarios {
   with_store(() => {
-    write_file("late.csv", "id,text\nfay,Build a bypass\n")
     _ = output("join s")
     check_concurrent("pairs s --threshold {tried}", other.arguments, reads: ["status s", "pairs s"])
   })
@@ -1190,7 +1177,7 @@ fn files_in(folder: Path) -> Map<Text, List<u8>> {
   })
 }
 
-fn has_a_link(file: Str) -> Text {
+fn advises_real_copy(file: Str) -> Text {
   "\"{file}\" has another hard link, so make a real copy of the store"
 }
 
@@ -1199,7 +1186,7 @@ test "stores that are hard links to each other can be read, but not written" wit
     before = files_in("s")
     copy_store("s", "linked", before.keys())
     for name in ["s", "linked"] {
-      expect_refusal("add {name} tuesday.csv", has_a_link("{name}/responses.log"))
+      expect_refusal("add {name} tuesday.csv", advises_real_copy("{name}/responses.log"))
     }
 
     expect files_in("s") == before and files_in("linked") == before
@@ -1231,7 +1218,7 @@ fn expect_kept_apart(command: Str, name: Path, other: Path, linked: [Text]) {
     expect finished == unhindered and files_in(name) == after
   } else {
     expect finished.exit_code == 1 and finished.stdout == "" and files_in(name) == before
-    expect written.any(file => finished.stderr == "akin: {has_a_link("{name}/{file}")}\n")
+    expect written.any(file => finished.stderr == "akin: {advises_real_copy("{name}/{file}")}\n")
   }
 }
 
