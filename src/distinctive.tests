@@ -8,7 +8,7 @@ fn listed(texts: [Str], groups: [List<Size>]) -> List<Text> {
     .map(ranks => ranks.map(rank => order.words[rank][..]).join(" "))
 }
 
-test "in a campaign, they're what a writer added" {
+test "in a campaign, the distinctive words are what a writer added" {
   letters = ["save the park", "save the park for my dog", "save the old park", "save park"]
   expect listed(letters, [[0, 1, 2, 3]]) == ["", "dog for my", "old", ""]
 }

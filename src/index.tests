@@ -32,12 +32,12 @@ test "the pairs are those of an exhaustive comparison" (
   expect_exhaustive(threshold, sets.map(set => set.map(rank => Rank(rank))))
 }
 
-test "so are those of all the sets of five words, at every threshold" {
+test "a search finds exactly the pairs of all the sets of five words, at every threshold" {
   sets = List.filled_by(32, bits => [Rank(0), 1, 2, 3, 4].filter(rank => (bits >> rank) & 1 == 1))
   for threshold in 1..=100 { expect_exhaustive(threshold, sets) }
 }
 
-test "so are those of edited copies of a long letter" {
+test "a search finds exactly the pairs of edited copies of a long letter" {
   var rng = random.new(each(1, 2, 3)), sets = List<List<Rank>>()
   for _ in 0..40 {
     var letter = List.filled_by(60, at => Rank(at * 3))
@@ -56,11 +56,11 @@ test "sharing only common words doesn't make a candidate" {
   expect index.candidates(1).is_empty()
 }
 
-test "nor does sharing a rare word with a much shorter response" {
+test "sharing a rare word with a much shorter response doesn't make a candidate" {
   expect index_of(80, [[9, 0], [9, 3, 2, 1, 0]]).candidates(1).is_empty()
 }
 
-test "nor does sharing a rare word too late in both" {
+test "sharing a rare word too late in both sets doesn't make a candidate" {
   expect index_of(80, [[9, 7, 2, 1, 0], [8, 7, 2, 1, 0]]).candidates(1).is_empty()
   expect index_of(66, [[9, 7, 2, 1, 0], [8, 7, 2, 1, 0]]).candidates(1).list() == [0]
 }

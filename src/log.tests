@@ -39,7 +39,7 @@ test "a changed byte or a lost end is noticed" {
   expect open(folder(), "log", extent) fails Damaged { .. }
 }
 
-test "so is a missing file" {
+test "a missing log is noticed" {
   extent = write_notes(["one"])
   io.remove("log")
   expect open(folder(), "log", extent) fails Damaged { .. }

@@ -207,7 +207,7 @@ test "an exact export adds nothing to its store, and gives an empty one the same
 }
 
 // Such a response can come from a file with other headings, or from an earlier release.
-test "that holds even for a response that reads like the export's headings" with scenarios {
+test "an exact export is accepted even if a response in it reads like the headings" with scenarios {
   row = each("id,text", "Text, ID ", "\u{feff}id,text", "id,\"text\n\"")
   with_store(() => {
     write_file("in.csv", "ref,view\nzoe,\"No\nroad\"\n{row}\n")
@@ -235,7 +235,7 @@ test "a file with one bad row adds nothing" with scenarios {
   })
 }
 
-test "nor does one that repeats its heading row" with scenarios {
+test "a file that repeats its heading row adds nothing" with scenarios {
   with_store(() => {
     joined = "id,text\nA1,Keep it open\n\u{feff}ID,Text\nA2,Close it\n"
     expect_refusal("add s -", "line 3 repeats the heading row", input: joined)
@@ -516,7 +516,7 @@ test "a store that has lost its pairs log lists its responses, and can be repair
   })
 }
 
-test "signs, an exact export and a repair work together" with scenarios {
+test "a store with trademarks and bullets is exported and repaired after damage" with scenarios {
   file = """
     id,text
     @bob,"My reasons:
@@ -674,7 +674,7 @@ test "an index that split its texts differently is refused until it's made again
 const trademark_joined = embed "../old_stores/trademark_joined/"
 const trademark_waiting = embed "../old_stores/trademark_waiting/"
 
-test "an older store needs a new index only if it has joined a word that a sign made up"
+test "an older store needs a new index only if it joined a word that ™ or ½ made up"
     with scenarios {
   with_tool(() => {
     install(trademark_joined, "joined")
@@ -999,7 +999,7 @@ test "whatever fails, a letter is stored or removed whole or not at all" with sc
   with_letter(() => check_all_or_nothing(command, reads: ["campaigns s", "pairs s"]))
 }
 
-test "so is a store's first letter" with scenarios {
+test "whatever fails, a store's first letter is stored whole or not at all" with scenarios {
   with_store(() => check_all_or_nothing("add-letter s Road road.txt", reads: ["campaigns s"]))
 }
 
@@ -1110,7 +1110,7 @@ test "no threshold can be tried while responses are waiting" with scenarios {
   })
 }
 
-test "a trial sees the store as it was before another command, or after it" (
+test "a report at another threshold sees the store before another command, or after it" (
   other: Concurrent,
   tried: Percent,
 ) with scenarios {
@@ -1253,7 +1253,8 @@ test "whichever files two stores share, just the commands that would write into 
   })
 }
 
-test "one that's refused doesn't even clear up after a reindex that was killed" with scenarios {
+test "a command that's refused for a hard link doesn't clear up after a killed reindex"
+    with scenarios {
   write = each(Write.all)
   with_letter(() => {
     _ = output("reindex s")

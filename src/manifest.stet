@@ -51,7 +51,7 @@ fn decode(contents: [u8]) -> Manifest? {
 
 test "a manifest reads back" (manifest: Manifest) { expect decode(encode(manifest)) == manifest }
 
-test "one with a changed bit doesn't" (manifest: Manifest, position: u16) {
+test "a manifest with a changed bit is refused" (manifest: Manifest, position: u16) {
   var contents = encode(manifest)
   contents[Int(position) % contents.size] ^= 1
   expect decode(contents) is none

@@ -63,7 +63,9 @@ table Piece | spelling: Str {
   stop      | ". "
 }
 
-test "so has moving, repeating or dropping any part of a letter" (pieces: List<Piece>) {
+test "moving, repeating or dropping any part of a letter gives a plain model's own text" (
+  pieces: List<Piece>,
+) {
   parts = pieces.map(piece => piece.spelling)
   letter = parts.join("")
   for at, changed in parts {

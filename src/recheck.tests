@@ -34,6 +34,6 @@ test "an index is refused just when a response's words have changed" (
   }
 }
 
-test "so is one that has a word in its order twice" {
+test "an index that has a word in its order twice is refused" {
   expect index([], Indexed { words: ["bus", "bus"], sets: [] }) fails _
 }

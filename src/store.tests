@@ -42,7 +42,7 @@ test "a log that's at odds with the number of responses is refused" {
   expect refusal(snapshot => snapshot.each_pair((_, _) => {})) == "joined {problem}"
 }
 
-test "so is one that's at odds with the number of words or pairs" {
+test "a log that's at odds with the number of words or pairs is refused" {
   var state = joined_store()
   state.index.word_count += 1
   state.index.pair_count -= 1

@@ -32,12 +32,12 @@ test "a sweep agrees with an exhaustive comparison" (
   expect_exhaustive(threshold, sets.map(set => set.map(rank => Rank(rank))))
 }
 
-test "so it does on all the sets of five words, at every threshold" {
+test "a sweep is exact on all the sets of five words, at every threshold" {
   sets = List.filled_by(32, bits => [Rank(0), 1, 2, 3, 4].filter(rank => (bits >> rank) & 1 == 1))
   for threshold in 1..=100 { expect_exhaustive(threshold, sets) }
 }
 
-test "so it does across blocks, whether or not the last is full" {
+test "a sweep is exact across blocks, whether or not the last is full" {
   var rng = random.new(1), sets = List<List<Rank>>()
   for _ in 0..each(lanes.width, lanes.width + 1, 2 * lanes.width + 70) {
     sets.push(List.filled_by(rng.below(7), _ => Rank(rng.below(60))))
@@ -56,7 +56,7 @@ test "a first look keeps a pair that's just on the threshold, and shares only it
 }
 
 // One that ruled nothing out would give the same pairs, only slowly.
-test "it rules out a set that shares one word fewer" {
+test "a first look rules out a set that shares one word too few" {
   sets = [WordSet.of(commonest(69))]
   expect Block.new(70, sets, [100]).rules_out(WordSet.of(commonest(100)).ranks)
 }
