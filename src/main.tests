@@ -1,4 +1,4 @@
-// These tests run the real main on a simulated machine.
+// What the tests in command_tests/ share. They run the real main on a simulated machine.
 import csv
 import file_details
 import server/scenarios {
@@ -6,9 +6,8 @@ import server/scenarios {
   write_file,
 }
 import ./campaign_model { CampaignModel }
-import ./model { Model }
 
-const monday = """
+pub const monday = """
   id,text
   ann,Please keep our town library open on every single Sunday
   bob,Build a bypass
@@ -16,17 +15,31 @@ const monday = """
 
   """
 
-const tuesday = """
+pub const tuesday = """
   id,text
   dan,Please keep our village library open on every single Saturday
   eve,
 
   """
 
-const library = "Please keep our town library open on every single Sunday."
-const road = "Build a bypass!"
+pub const week_of_pairs = """
+  earlier,later,shared,combined,percent
+  ann,cat,9,11,81
+  cat,dan,9,11,81
 
-fn with_tool(scene: fn()) {
+  """
+
+const library = "Please keep our town library open on every single Sunday."
+pub const road = "Build a bypass!"
+
+// These try a figure below the store's, its own, and one above it.
+pub const trials: List<Text> = ["pairs", "groups", "words"].flat_map(report => {
+  [1, 80, 100].map(threshold => "{report} s --threshold {threshold}")
+})
+
+pub const without_letters = ["status s", "responses s", "pairs s", "groups s", "words s"]
+
+pub fn with_tool(scene: fn()) {
   files: List<(Str, [u8])> = [
     ("monday.csv", monday),
     ("tuesday.csv", tuesday),
@@ -39,7 +52,7 @@ fn with_tool(scene: fn()) {
 }
 
 // Starts with a store called s, which has Monday's responses.
-fn with_store(scene: fn()) {
+pub fn with_store(scene: fn()) {
   with_tool(() => {
     _ = output("init s")
     _ = output("add s monday.csv")
@@ -47,49 +60,46 @@ fn with_store(scene: fn()) {
   })
 }
 
+// Starts with Monday's responses, joined, and a letter called Library.
+pub fn with_letter(scene: fn()) {
+  with_store(() => {
+    _ = output("join s")
+    expect output("add-letter s Library library.txt") == "1 letter\n"
+    scene()
+  })
+}
+
 // Runs a command that has to succeed, and returns what it printed.
-fn output(arguments: Str) -> Text {
+pub fn output(arguments: Str) -> Text {
   finished = run_command(arguments)
   expect finished.exit_code == 0 and finished.stderr == ""
   finished.stdout
 }
 
-fn expect_refusal(arguments: Str, message: Str, input: Str = "") {
+pub fn expect_refusal(arguments: Str, message: Str, input: Str = "") {
   expect run_command(arguments, input)
     == CommandResult { exit_code: 1, stderr: "akin: {message}\n" }
 }
 
-fn advises_join(joined: Int, received: Int) -> Text {
+pub fn advises_join(joined: Int, received: Int) -> Text {
   "only {joined} of {received} responses are joined, so run `akin join` first"
 }
 
+pub fn files_in(folder: Path) -> Map<Text, List<u8>> {
+  scenarios.main_host().run_function(() => {
+    Map.of(io.list_names(folder), name => (copy name, io.read("{folder}/{name}")))
+  })
+}
+
+// Stores a letter as an earlier release did, even if it has a NUL.
+pub fn store_unchecked(name: Str, letter: Str) {
+  _ = scenarios.main_host().run_function(() => store.change_letters("s", :put(name, letter)))
+}
+
+pub fn quoted(cell: Str) -> Text { "\"" + cell.replace("\"", "\"\"") + "\"" }
+
 fn advises_backup(file: Str) -> Text {
   "\"{file}\" is damaged or missing, so restore the store from a backup"
-}
-
-test "a store keeps its threshold" with scenarios {
-  with_tool(() => {
-    expect output("init usual") == ""
-    expect output("init loose --threshold 55") == ""
-    expect output("status usual").starts_with("threshold: 80%\n")
-    expect output("status loose").starts_with("threshold: 55%\n")
-  })
-}
-
-test "a threshold is a whole percentage" with scenarios {
-  command = each("init", "pairs", "groups", "words")
-  threshold = each("0", "101", "0.8", "-1", "80%", "")
-  with_tool(() => {
-    expect run_command("{command} s --threshold {threshold}").exit_code == 2
-  })
-}
-
-test "init never overwrites anything" with scenarios {
-  with_tool(() => {
-    _ = output("init s")
-    expect_refusal("init s --threshold 10", `"s" isn't empty`)
-    expect output("status s").starts_with("threshold: 80%\n")
-  })
 }
 
 test "of two inits at once, only one succeeds" with scenarios {
@@ -124,125 +134,6 @@ test "a missing or damaged manifest is reported" with scenarios {
   })
 }
 
-test "responses are kept as they came, and adding them again changes nothing" with scenarios {
-  with_store(() => {
-    expect output("add s tuesday.csv") == "2 added, 0 already stored, 5 in all\n"
-    expect output("add s monday.csv") == "0 added, 3 already stored, 5 in all\n"
-    expect output("responses s") == monday + tuesday.trim_prefix("id,text\n")
-  })
-}
-
-test "responses can come from standard input, under other headings" with scenarios {
-  with_store(() => {
-    added = run_command("add s - --id-column ref --text-column view", input: "View,Ref\n=1+1,x\n")
-    expect added == CommandResult { stdout: "1 added, 0 already stored, 4 in all\n" }
-    expect output("responses s").ends_with("\n\"x\",\"'=1+1\"\n")
-  })
-}
-
-test "a spreadsheet's list marks a formula's sign inside a text too" with scenarios {
-  with_store(() => {
-    write_file("in.csv", "id,text\n@bob,\"Why:\n- cost;=1, - time\"\n")
-    _ = output("add s in.csv")
-    expect output("responses s") == monday + "\"'@bob\",\"Why:\n'- cost;'=1, - time\"\n"
-  })
-}
-
-test "an exact export has no marks, and only the quotes that CSV needs" with scenarios {
-  file = "id,text\n@bob,- No\n=ann,\"Why:\r\n- \"\"cost\"\"\"\ncat, '=1;+2\t\ndan,\n"
-  with_tool(() => {
-    _ = output("init s")
-    write_file("in.csv", file)
-    _ = output("add s in.csv")
-    expect output("responses s --exact") == file
-  })
-}
-
-// These mean something to CSV, to a spreadsheet or to a terminal.
-table Piece       | spelling: Str {
-  letter          | "é"
-  space           | " "
-  tab             | "\t"
-  comma           | ","
-  semicolon       | ";"
-  quote           | "\""
-  apostrophe      | "'"
-  line_feed       | "\n"
-  carriage_return | "\r"
-  byte_order_mark | "\u{feff}"
-  equals          | "="
-  minus           | "-"
-  at_sign         | "@"
-  null            | "\u{0}"
-  escape          | "\u{1b}"
-}
-
-fn spelled(pieces: [Piece]) -> Text { pieces.map(piece => piece.spelling).join("") }
-fn quoted(cell: Str) -> Text { "\"" + cell.replace("\"", "\"\"") + "\"" }
-
-test "an exact export adds nothing to its store, and gives an empty one the same responses" (
-  rows: List<(List<Piece>, List<Piece>)>,
-) with scenarios {
-  var file = "id,text\n", expected = List<intake.Response>()
-  for (id, text) in rows {
-    response = intake.Response { id: spelled(id).trim(), text: spelled(text) }
-
-    // `add` refuses an id that's blank or repeated.
-    if response.id.is_empty() or expected.any(each => each.id == response.id) { continue }
-    file.add("{quoted(spelled(id))},{quoted(response.text)}\n")
-    expected.push(response)
-  }
-
-  with_tool(() => {
-    for name in ["s", "empty"] { _ = output("init {name}") }
-    write_file("in.csv", file)
-    _ = output("add s in.csv")
-    write_file("export.csv", output("responses s --exact"))
-
-    total = expected.size
-    expect output("add s export.csv") == "0 added, {total} already stored, {total} in all\n"
-    _ = output("add empty export.csv")
-    expect scenarios.main_host().run_function(() => store.responses_in("empty")) == expected
-  })
-}
-
-// Such a response can come from a file with other headings, or from an earlier release.
-test "an exact export is accepted even if a response in it reads like the headings" with scenarios {
-  row = each("id,text", "Text, ID ", "\u{feff}id,text", "id,\"text\n\"")
-  with_store(() => {
-    write_file("in.csv", "ref,view\nzoe,\"No\nroad\"\n{row}\n")
-    _ = output("add s in.csv --id-column ref --text-column view")
-    export = output("responses s --exact")
-    write_file("export.csv", export)
-    expect output("add s export.csv") == "0 added, 5 already stored, 5 in all\n"
-
-    _ = output("init empty")
-    write_file("both.csv", export + tuesday)
-    expect_refusal("add empty both.csv", "line {export.count("\n") + 1} repeats the heading row")
-    _ = output("add empty export.csv")
-    expect scenarios.main_host()
-      .run_function(() => { store.responses_in("empty") == store.responses_in("s") })
-  })
-}
-
-test "a file with one bad row adds nothing" with scenarios {
-  with_store(() => {
-    write_file("changed.csv", "id,text\nzoe,Hello\nbob,Build two\n")
-    expect_refusal("add s changed.csv", "the id bob is already stored, with a different text")
-    write_file("latin.csv", concat(["id,text\nzoe,Hello\nyan,caf", [0xe9]]))
-    expect_refusal("add s latin.csv", "the file isn't UTF-8, so save it as CSV UTF-8")
-    expect output("responses s") == monday
-  })
-}
-
-test "a file that repeats its heading row adds nothing" with scenarios {
-  with_store(() => {
-    joined = "id,text\nA1,Keep it open\n\u{feff}ID,Text\nA2,Close it\n"
-    expect_refusal("add s -", "line 3 repeats the heading row", input: joined)
-    expect output("responses s") == monday
-  })
-}
-
 test "whatever fails, a file is added whole or not at all" with scenarios {
   with_store(() => check_all_or_nothing("add s tuesday.csv", reads: ["status s", "responses s"]))
 }
@@ -254,78 +145,12 @@ test "two files that are added at once are both kept" with scenarios {
   })
 }
 
-const week_of_pairs = """
-  earlier,later,shared,combined,percent
-  ann,cat,9,11,81
-  cat,dan,9,11,81
-
-  """
-
-test "later responses are paired with earlier ones" with scenarios {
-  with_store(() => {
-    expect output("join s") == "3 joined, 0 waiting, 1 pair\n"
-    _ = output("add s tuesday.csv")
-    expect output("join s") == "5 joined, 0 waiting, 2 pairs\n"
-    expect output("join s") == "5 joined, 0 waiting, 2 pairs\n"
-    expect output("pairs s") == week_of_pairs
-    expect output("status s")
-      == "threshold: 80%\nreceived: 5\njoined: 5\nwaiting: 0\nwords: 15\npairs: 2\n"
-  })
-}
-
-test "responses with only punctuation pair with nothing" with scenarios {
-  with_tool(() => {
-    _ = output("init s")
-    write_file("in.csv", "id,text\nann,¯\\_(😀)_/¯\nbob,￣￣￣\n")
-    _ = output("add s in.csv")
-    expect output("join s") == "2 joined, 0 waiting, 0 pairs\n"
-    expect output("words s") == "group,id,count,words\n1,ann,0,\n2,bob,0,\n"
-  })
-}
-
-test "a join that was stopped resumes, and until then there's no report" with scenarios {
-  with_store(() => {
-    _ = output("add s tuesday.csv")
-    expect output("join s --batch-size 2 --max-batches 2") == "4 joined, 1 waiting, 2 pairs\n"
-    expect_refusal("pairs s", advises_join(4, 5))
-    _ = output("join s")
-    expect output("pairs s") == week_of_pairs
-  })
-}
-
 test "whatever fails, a batch is committed whole or not at all" with scenarios {
   has_earlier_batch = each(false, true)
   with_store(() => {
     if has_earlier_batch { _ = output("join s") }
     _ = output("add s tuesday.csv")
     check_all_or_nothing("join s", reads: ["status s", "pairs s"])
-  })
-}
-
-test "a later response extends a group, and every response has one" with scenarios {
-  with_store(() => {
-    _ = output("join s")
-    _ = output("add s tuesday.csv")
-    expect_refusal("groups s", advises_join(3, 5))
-    _ = output("join s")
-    expect output("groups s") == "group,size,id\n1,3,ann\n1,3,cat\n1,3,dan\n2,1,bob\n3,1,eve\n"
-  })
-}
-
-test "distinctive words are listed by group" with scenarios {
-  with_store(() => {
-    _ = output("add s tuesday.csv")
-    expect_refusal("words s", advises_join(0, 5))
-    _ = output("join s")
-    expect output("words s --top 2") == """
-      group,id,count,words
-      1,ann,1,sunday
-      1,cat,0,
-      1,dan,1,village
-      2,bob,3,a build
-      3,eve,0,
-
-      """
   })
 }
 
@@ -368,53 +193,6 @@ test "two commands at once act as if one ran after the other" (
   })
 }
 
-// With so few words, most responses overlap.
-type Word = bus | fare | late | route | stop | town
-type Few = Int where 1 <= it <= 3
-
-type Step = add(List<List<Word>>) | join(batch_size: Few, max_batches: Few) | reindex(Percent)
-
-test "after any commands, the reports are a plain model's" (
-  percent: Percent,
-  steps: List<Step>,
-  tried: Percent,
-) with scenarios {
-  with_tool(() => {
-    var expected = Model { percent }
-    _ = output("init s --threshold {percent}")
-    for step in steps {
-      match step {
-        :add(responses) => {
-          var file = "id,text\n"
-          for response in responses {
-            words = response.map(word => "{word.name}")
-            file.add("r{expected.responses.size},{words.join(" ")}\n")
-            expected.responses.push(Set.of(words))
-          }
-
-          write_file("in.csv", file)
-          _ = output("add s in.csv")
-        }
-        :join(size, count) => _ = output("join s --batch-size {size} --max-batches {count}")
-        :reindex(threshold) => {
-          expected.percent = threshold
-          _ = output("reindex s --threshold {threshold}")
-        }
-      }
-    }
-
-    _ = output("join s")
-    trial = Model { ..expected, percent: tried }
-    expect output("pairs s --threshold {tried}") == trial.pairs_report()
-    expect output("groups s --threshold {tried}") == trial.groups_report()
-    expect output("words s --threshold {tried}") == trial.words_report()
-
-    expect output("pairs s") == expected.pairs_report()
-    expect output("groups s") == expected.groups_report()
-    expect output("words s") == expected.words_report()
-  })
-}
-
 test "a join of many batches survives kills, power cuts and a failing disk" with scenarios {
   with_store(() => {
     _ = output("add s tuesday.csv")
@@ -449,11 +227,6 @@ fn inflict(damage: Damage, file: Str) -> Bool {
 
   not (read_file_bytes(file) is some(left) and left.starts_with(sound))
 }
-
-// These try a figure below the store's, its own, and one above it.
-const trials: List<Text> = ["pairs", "groups", "words"].flat_map(report => {
-  [1, 80, 100].map(threshold => "{report} s --threshold {threshold}")
-})
 
 const needing_the_index: List<Text> =
   trials + ["add s tuesday.csv", "join s", "pairs s", "groups s", "words s", "status s"]
@@ -543,10 +316,12 @@ test "a store with trademarks and bullets is exported and repaired after damage"
   })
 }
 
+type Batches = Int where 1 <= it <= 3
+
 test "whatever befalls an index, reindex and join give an undamaged store's reports" (
   to_words: Damage?,
   to_pairs: Damage?,
-  batches: Few,
+  batches: Batches,
   threshold: Percent?,
 ) with scenarios {
   with_tool(() => {
@@ -691,48 +466,6 @@ test "an older store needs a new index only if it joined a word that ™ or ½ m
   })
 }
 
-// With so few ids and texts, files often repeat a response, or change one.
-type Row { id: Word, text: Few }
-type Rows = List<Row> where it.size <= 3
-
-test "after any files, the store has each accepted response once" (files: List<Rows>)
-    with scenarios {
-  with_tool(() => {
-    _ = output("init s")
-    var kept = List<Row>()
-    for rows in files {
-      var combined = copy kept
-      for row in rows { combined.push_unique(row) }
-      is_valid = has_no_id_twice(rows) and has_no_id_twice(combined)
-      finished = run_command("add s -", input: as_csv(rows))
-      expect finished.exit_code == if is_valid { 0 } else { 1 }
-      if is_valid {
-        added = combined.size - kept.size
-        expect finished.stdout
-          == "{added} added, {rows.size - added} already stored, {combined.size} in all\n"
-        kept = combined
-      }
-
-      expect output("responses s") == as_csv(kept)
-    }
-  })
-}
-
-fn has_no_id_twice(rows: [Row]) -> Bool { Set.of(rows.map(row => row.id)).size == rows.size }
-
-fn as_csv(rows: [Row]) -> Text {
-  "id,text\n" + rows.map(row => "{row.id.name},{row.text}\n").join("")
-}
-
-// Starts with Monday's responses, joined, and a letter called Library.
-fn with_letter(scene: fn()) {
-  with_store(() => {
-    _ = output("join s")
-    expect output("add-letter s Library library.txt") == "1 letter\n"
-    scene()
-  })
-}
-
 test "letters are stored, replaced and removed by their exact names" with scenarios {
   with_letter(() => {
     expect output("add-letter s library road.txt") == "2 letters\n"
@@ -767,11 +500,6 @@ test "a letter that's refused changes nothing" with scenarios {
   })
 }
 
-// Stores a letter as an earlier release did, even if it has a NUL.
-fn store_unchecked(name: Str, letter: Str) {
-  _ = scenarios.main_host().run_function(() => store.change_letters("s", :put(name, letter)))
-}
-
 test "a letter that was stored with NULs can be replaced or removed" with scenarios {
   (change, left) = each(
     ("add-letter s Wide road.txt", "Wide,1,0,{road}\n,2,2,\n"),
@@ -783,8 +511,6 @@ test "a letter that was stored with NULs can be replaced or removed" with scenar
     expect output("campaigns s") == "campaign,responses,with_own_text,letter\n{left}"
   })
 }
-
-const without_letters = ["status s", "responses s", "pairs s", "groups s", "words s"]
 
 test "letters change no other report, and outlast the other commands" with scenarios {
   with_letter(() => {
@@ -866,24 +592,6 @@ test "every letter has a row, and so do the responses with none, even if there a
   })
 }
 
-test "passages and campaigns mark a text just as responses does" (pieces: List<Piece>)
-    with scenarios {
-  text = "{spelled(pieces)}a b c{spelled(pieces)}".trim().trim_prefix("\u{feff}").trim()
-  with_tool(() => {
-    _ = output("init s")
-    _ = run_command("add s -", input: "id,text\nann,{quoted(text)}\n")
-    marked = csv.rows(output("responses s"), ',')[1][1]
-    expect csv.rows(output("passages s"), ',')[1][4] == marked
-    added = run_command("add-letter s Letter -", input: "\u{feff}{text}")
-    if text.contains("\u{0}") {
-      expect added.exit_code == 1
-      store_unchecked("Letter", text)
-    }
-
-    expect csv.rows(output("campaigns s"), ',')[1][3] == marked
-  })
-}
-
 test "a letter and a postcard share out the responses" with scenarios {
   postcard = "Please keep our library open."
   letter = "{postcard} We do not want a van. Children study there every day."
@@ -949,10 +657,12 @@ table Fragment | spelling: Str {
 
 fn written(fragments: [Fragment]) -> Text { fragments.map(each => each.spelling).join("") }
 
+type Name = Int where 1 <= it <= 3
+
 type Errand =
   | add(List<List<Fragment>>)
-  | add_letter(name: Few, List<Fragment>)
-  | remove_letter(name: Few)
+  | add_letter(name: Name, List<Fragment>)
+  | remove_letter(name: Name)
   | join
   | reindex
 
@@ -1042,74 +752,6 @@ test "whatever befalls the letters, they're reported as they were stored or not 
   })
 }
 
-test "a report can try another threshold" with scenarios {
-  file = """
-    id,text
-    R1,Please keep our town library open on Sundays for families and pensioners.
-    R2,Close the library and repair the roads.
-    R3,Please keep our town library open on Sundays for families.
-    R4,Please keep our library open on Sundays for families.
-    R5,PLEASE KEEP OUR TOWN LIBRARY OPEN ON SUNDAYS FOR FAMILIES!
-
-    """
-
-  with_tool(() => {
-    expect output("init s") == ""
-    write_file("in.csv", file)
-    expect output("add s in.csv") == "5 added, 0 already stored, 5 in all\n"
-    expect output("join s") == "5 joined, 0 waiting, 5 pairs\n"
-
-    heading = "earlier,later,shared,combined,percent\n"
-    expect output("pairs s --threshold 90")
-      == heading + "R3,R4,9,10,90\nR3,R5,10,10,100\nR4,R5,9,10,90\n"
-    expect output("groups s --threshold 91")
-      == "group,size,id\n1,2,R3\n1,2,R5\n2,1,R1\n3,1,R2\n4,1,R4\n"
-    expect output("words s --threshold 90 --top 2") == """
-      group,id,count,words
-      1,R3,0,
-      1,R4,0,
-      1,R5,0,
-      2,R1,12,pensioners and
-      3,R2,6,close repair
-
-      """
-
-    refused = run_command("groups s --threshold 101")
-    expect refused.exit_code == 2 and refused.stdout == "" and refused.stderr.contains("100")
-
-    expect output("pairs s --threshold 75").contains("\nR1,R3,10,12,83\nR1,R4,9,12,75\nR3,R4,")
-
-    for command in ["pairs s --threshold 76", "pairs s"] {
-      expect output(command)
-        == heading
-          + "R1,R3,10,12,83\nR3,R4,9,10,90\nR1,R5,10,12,83\nR3,R5,10,10,100\nR4,R5,9,10,90\n"
-    }
-  })
-}
-
-test "trying a threshold changes no file, and the store's own changes no report" with scenarios {
-  threshold = each(1, 66, 81, 82, 100)
-  with_tool(() => {
-    _ = output("init s --threshold {threshold}")
-    for command in ["add s monday.csv", "add s tuesday.csv", "join s"] { _ = output(command) }
-    before = files_in("s")
-    for command in trials { _ = output(command) }
-    expect files_in("s") == before
-
-    for report in ["pairs", "groups", "words"] {
-      expect output("{report} s --threshold {threshold}") == output("{report} s")
-    }
-  })
-}
-
-test "no threshold can be tried while responses are waiting" with scenarios {
-  with_store(() => {
-    _ = output("join s")
-    _ = output("add s tuesday.csv")
-    for command in trials { expect_refusal(command, advises_join(3, 5)) }
-  })
-}
-
 test "a report at another threshold sees the store before another command, or after it" (
   other: Concurrent,
   tried: Percent,
@@ -1168,12 +810,6 @@ fn copy_store(from: Path, to: Path, linked: [Text]) {
         io.copy_file("{from}/{name}", "{to}/{name}")
       }
     }
-  })
-}
-
-fn files_in(folder: Path) -> Map<Text, List<u8>> {
-  scenarios.main_host().run_function(() => {
-    Map.of(io.list_names(folder), name => (copy name, io.read("{folder}/{name}")))
   })
 }
 
@@ -1262,52 +898,5 @@ test "a command that's refused for a hard link doesn't clear up after a killed r
     linked = files_in("s").keys()
     copy_store("s", "t", linked)
     expect_kept_apart(write.arguments, "s", "t", linked)
-  })
-}
-
-test "a file with other headings is joined in batches, tried at a lower figure and exported"
-    with scenarios {
-  file = """
-    View,Date,Ref
-    Please keep our town library open on Sundays for families.,1 May,R1
-    Please keep our library open on Sundays for families.,1 May, @bob\u{20}
-    text,2 May,id
-    Please keep our village library open on Sundays for families.,2 May,R4
-    Please keep our village hall open on Sundays for families.,3 May,R5
-
-    """
-
-  export = """
-    id,text
-    R1,Please keep our town library open on Sundays for families.
-    @bob,Please keep our library open on Sundays for families.
-    "id",text
-    R4,Please keep our village library open on Sundays for families.
-    R5,Please keep our village hall open on Sundays for families.
-
-    """
-
-  with_tool(() => {
-    expect output("init s --threshold 90") == ""
-    write_file("in.csv", file)
-    expect output("add s in.csv --id-column ref --text-column view")
-      == "5 added, 0 already stored, 5 in all\n"
-    expect output("join s --batch-size 2 --max-batches 1") == "2 joined, 3 waiting, 1 pair\n"
-    expect output("status s")
-      == "threshold: 90%\nreceived: 5\njoined: 2\nwaiting: 3\nwords: 13\npairs: 1\n"
-    expect output("join s") == "5 joined, 0 waiting, 2 pairs\n"
-    expect output("pairs s --threshold 72") == """
-      earlier,later,shared,combined,percent
-      "R1","'@bob","9","10","90"
-      R1,R4,9,11,81
-      "'@bob","R4","9","10","90"
-      "'@bob","R5","8","11","72"
-      R4,R5,9,11,81
-
-      """
-
-    expect output("responses s --exact") == export
-    expect run_command("add s -", input: "{export}R6,Close it.\n")
-      == CommandResult { stdout: "1 added, 5 already stored, 6 in all\n" }
   })
 }
