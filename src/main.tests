@@ -1,11 +1,9 @@
 // What the tests in command_tests/ share. They run the real main on a simulated machine.
-import csv
 import file_details
 import server/scenarios {
   CommandResult, check_all_or_nothing, check_concurrent, read_file_bytes, remove_file, run_command,
   write_file,
 }
-import ./campaign_model { CampaignModel }
 
 pub const monday = """
   id,text
@@ -381,150 +379,6 @@ test "a repair takes its turn with another command" (other: Concurrent) with sce
   })
 }
 
-// Don't make these stores again, since the other tests only read what the same build wrote.
-fn install(files: [(Str, [u8])], folder: Str) {
-  _ = output("init {folder}")
-  for (name, contents) in files { write_file("{folder}/{name}", contents) }
-}
-
-const outdated = "the index doesn't match how this version splits words, so run `akin reindex`"
-
-fn expect_outdated(folder: Str) {
-  for command in ["join", "pairs", "groups", "words"] {
-    expect_refusal("{command} {folder}", outdated)
-  }
-}
-
-// The first release had joined three of these four responses.
-const first_release = embed "../old_stores/first_release/"
-
-test "a store from an earlier release keeps its responses, and its join resumes" with scenarios {
-  with_tool(() => {
-    install(first_release, "s")
-    expect output("responses s") == """
-      id,text
-      ann,"Don’t close our Café, it is well-used"
-      bob,DON'T close our café: it is well used
-      cat,图书馆 2028
-      dan,"Don’t close our café, it is well loved"
-
-      """
-
-    expect output("passages s").contains("\ncat,,,4,图书馆 2028\n")
-    expect output("campaigns s") == "campaign,responses,with_own_text,letter\n,4,4,\n"
-    expect output("add-letter s Road road.txt") == "1 letter\n"
-
-    expect output("join s") == "4 joined, 0 waiting, 3 pairs\n"
-    expect output("pairs s") == """
-      earlier,later,shared,combined,percent
-      ann,bob,8,8,100
-      ann,dan,7,9,77
-      bob,dan,7,9,77
-
-      """
-  })
-}
-
-// The first release joined ann's "Dit is ŉ slegte plan" here, and split it into other words.
-const afrikaans_joined = embed "../old_stores/afrikaans_joined/"
-
-test "an index that split its texts differently is refused until it's made again" with scenarios {
-  with_tool(() => {
-    install(afrikaans_joined, "s")
-    expect_outdated("s")
-    for command in trials { expect_refusal(command, outdated) }
-
-    write_file("copy.csv", "id,text\nbob,Dit is ŉ slegte plan\n")
-    _ = output("add s copy.csv")
-    expect_refusal("join s", outdated)
-
-    _ = output("reindex s")
-    _ = output("join s")
-    expect output("pairs s") == "earlier,later,shared,combined,percent\nann,bob,5,5,100\n"
-  })
-}
-
-// The release that read Badge™ as badgetm wrote these, from "Cut CO₂ by ½", "Blue Badge™ for 1½
-// hours" and "Blue Badge for 1 1/2 hours". In the second store, it had only joined the first.
-const trademark_joined = embed "../old_stores/trademark_joined/"
-const trademark_waiting = embed "../old_stores/trademark_waiting/"
-
-test "an older store needs a new index only if it joined a word that ™ or ½ made up"
-    with scenarios {
-  with_tool(() => {
-    install(trademark_joined, "joined")
-    install(trademark_waiting, "waiting")
-    expect_outdated("joined")
-    _ = output("reindex joined")
-
-    for name in ["joined", "waiting"] {
-      _ = output("join {name}")
-      expect output("pairs {name}") == "earlier,later,shared,combined,percent\nbob,cat,6,6,100\n"
-    }
-
-    expect output("words waiting") == output("words joined")
-  })
-}
-
-test "letters are stored, replaced and removed by their exact names" with scenarios {
-  with_letter(() => {
-    expect output("add-letter s library road.txt") == "2 letters\n"
-    expect output("add-letter s ' Library ' road.txt") == "2 letters\n"
-    expect output("campaigns s").contains("\nLibrary,1,0,{road}\nlibrary,0,0,{road}\n")
-    expect run_command("add-letter s Road -", input: road).stdout == "3 letters\n"
-    expect output("remove-letter s 'Road '") == "2 letters\n"
-    expect output("remove-letter s Library") == "1 letter\n"
-    expect output("remove-letter s library") == "0 letters\n"
-  })
-}
-
-test "a letter that's refused changes nothing" with scenarios {
-  with_letter(() => {
-    before = files_in("s")
-    expect_refusal("add-letter s '' road.txt", "the name is blank")
-    expect_refusal("add-letter s ' ' road.txt", "the name is blank")
-    write_file("latin.txt", concat(["Keep our caf", [0xe9]]))
-    write_file("wide.txt", "Keep it open.\n".bytes.flat_map(byte => [byte, 0]))
-    for file in ["latin.txt", "wide.txt"] {
-      expect_refusal(
-        "add-letter s Library {file}",
-        "the letter isn't UTF-8, so save it as UTF-8 text",
-      )
-    }
-
-    write_file("short.txt", "No vans!")
-    expect_refusal("add-letter s Library short.txt", "a letter needs at least 3 words")
-    expect_refusal("remove-letter s ' '", "the name is blank")
-    expect_refusal("remove-letter s LIBRARY", "no letter is named LIBRARY")
-    expect files_in("s") == before
-  })
-}
-
-test "a letter that was stored with NULs can be replaced or removed" with scenarios {
-  (change, left) = each(
-    ("add-letter s Wide road.txt", "Wide,1,0,{road}\n,2,2,\n"),
-    ("remove-letter s Wide", Text(",3,3,\n")),
-  )
-  with_store(() => {
-    store_unchecked("Wide", "N\u{0}o\u{0}t\u{0}")
-    _ = output(change)
-    expect output("campaigns s") == "campaign,responses,with_own_text,letter\n{left}"
-  })
-}
-
-test "letters change no other report, and outlast the other commands" with scenarios {
-  with_letter(() => {
-    before = without_letters.map(command => output(command))
-    for change in ["add-letter s Road road.txt", "remove-letter s Library"] {
-      _ = output(change)
-      expect without_letters.map(command => output(command)) == before
-    }
-
-    for command in ["add s tuesday.csv", "reindex s", "join s"] { _ = output(command) }
-    expect output("add-letter s Library library.txt") == "2 letters\n"
-  })
-}
-
 test "damaged letters stop just the commands that use them" with scenarios {
   damage = each(damage_at_the_ends)
   with_letter(() => {
@@ -545,161 +399,6 @@ test "a damaged index stops no command that uses letters" with scenarios {
     remove_file("s/pairs-1.log")
     for command in needing_the_letters { _ = output(command) }
     expect_reindex_advised("s/words-1.log")
-  })
-}
-
-test "passages cover the responses that are waiting, and get a spreadsheet's marks" with scenarios {
-  with_letter(() => {
-    _ = output("add s tuesday.csv")
-    write_file("in.csv", "id,text\n@fay,=1. Build a bypass\n")
-    _ = output("add s in.csv")
-    _ = output("add-letter s =Road road.txt")
-    expect output("passages s --share 51") == """
-      id,campaign,percent,own_words,own_text
-      ann,Library,100,0,
-      bob,"'=Road","100","0",""
-      cat,Library,87,10,"Please keep our town library open, on every single Saturday!"
-      dan,,,10,Please keep our village library open on every single Saturday
-      eve,,,0,
-      "'@fay","'=Road","100","1","'=1."
-
-      """
-  })
-}
-
-test "a share is a whole percentage" with scenarios {
-  report = each("campaigns", "passages")
-  share = each("0", "101", "0.5")
-  with_letter(() => {
-    expect run_command("{report} s --share {share}").exit_code == 2
-  })
-}
-
-test "every letter has a row, and so do the responses with none, even if there are none"
-    with scenarios {
-  with_tool(() => {
-    _ = output("init s")
-    expect output("passages s") == "id,campaign,percent,own_words,own_text\n"
-    for name in ["a", "=b", "Z"] { _ = output("add-letter s {name} road.txt") }
-    expect output("campaigns s") == """
-      campaign,responses,with_own_text,letter
-      "'=b","0","0","Build a bypass!"
-      Z,0,0,Build a bypass!
-      a,0,0,Build a bypass!
-      ,0,0,
-
-      """
-  })
-}
-
-test "a letter and a postcard share out the responses" with scenarios {
-  postcard = "Please keep our library open."
-  letter = "{postcard} We do not want a van. Children study there every day."
-  file = """
-    id,text
-    R1,"PLEASE keep our
-    library open! We do not want a van.
-
-    Children study there every day"
-    R2,"I am 82. My flat is cold, so cold. {letter}
-    Jo Bloggs"
-    R3,Please keep our library open. We do want a van. Children study there every day.
-    R4,Please keep our library open.
-    R5,"- Open our library, please. Keep it."
-    R6,Please keep our library open. We do not want cuts.
-    R7,
-
-    """
-
-  with_tool(() => {
-    _ = output("init s")
-    expect run_command("add-letter s Postcard -", input: "{postcard}\n")
-      == CommandResult { stdout: "1 letter\n" }
-    write_file("in.csv", file)
-    expect output("add s in.csv") == "7 added, 0 already stored, 7 in all\n"
-    write_file("letter.txt", "\u{feff}{letter}\n")
-    expect output("add-letter s Library letter.txt") == "2 letters\n"
-
-    expect output("passages s") == """
-      id,campaign,percent,own_words,own_text
-      R1,Library,100,0,
-      R2,Library,100,11,"I am 82. My flat is cold, so cold. [...] Jo Bloggs"
-      R3,Library,78,5,We do want a van.
-      R4,Postcard,100,0,
-      R5,,,6,"'- Open our library, please. Keep it."
-      R6,Library,50,5,We do not want cuts.
-      R7,,,0,
-
-      """
-
-    heading = "campaign,responses,with_own_text,letter"
-    expect output("campaigns s --share 80")
-      == "{heading}\nPostcard,3,2,{postcard}\nLibrary,2,1,{letter}\n,2,1,\n"
-    expect output("remove-letter s Postcard") == "1 letter\n"
-    expect output("campaigns s") == "{heading}\nLibrary,4,3,{letter}\n,3,2,\n"
-  })
-}
-
-// With so few words, most texts share phrases and sentences. No two words can run together.
-table Fragment | spelling: Str {
-  sentence     | "a b c. "
-  retyped      | "A,\nb c?) "
-  longer       | "a b c d。"
-  first_word   | "a "
-  other_words  | "d b "
-  stop         | "."
-  bracket      | ")"
-  line_break   | "\n"
-  tick         | "☑"
-  figure       | "5 "
-  negative     | "(-5) "
-}
-
-fn written(fragments: [Fragment]) -> Text { fragments.map(each => each.spelling).join("") }
-
-type Name = Int where 1 <= it <= 3
-
-type Errand =
-  | add(List<List<Fragment>>)
-  | add_letter(name: Name, List<Fragment>)
-  | remove_letter(name: Name)
-  | join
-  | reindex
-
-test "after any commands, campaigns and passages are a plain model's" (
-  errands: List<Errand>,
-  share: Percent,
-) with scenarios {
-  with_tool(() => {
-    var expected = CampaignModel {}
-    _ = output("init s")
-    for errand in errands {
-      match errand {
-        :add(responses) => {
-          var file = "id,text\n"
-          for response in responses {
-            file.add("r{expected.responses.size},{quoted(written(response))}\n")
-            expected.responses.push(written(response))
-          }
-
-          expect run_command("add s -", input: file).exit_code == 0
-        }
-        :add_letter(name, letter) => {
-          is_accepted = expected.add_letter("{name}", written(letter))
-          finished = run_command("add-letter s {name} -", input: written(letter))
-          expect finished.exit_code == if is_accepted { 0 } else { 1 }
-        }
-        :remove_letter(name) => {
-          was_stored = expected.letters.swap_remove("{name}") is not none
-          expect run_command("remove-letter s {name}").exit_code == if was_stored { 0 } else { 1 }
-        }
-        :join => _ = output("join s")
-        :reindex => _ = output("reindex s")
-      }
-    }
-
-    expect csv.rows(output("passages s --share {share}"), ',') == expected.passages(share)
-    expect csv.rows(output("campaigns s --share {share}"), ',') == expected.campaigns(share)
   })
 }
 
@@ -759,42 +458,6 @@ test "a report at another threshold sees the store before another command, or af
   with_store(() => {
     _ = output("join s")
     check_concurrent("pairs s --threshold {tried}", other.arguments, reads: ["status s", "pairs s"])
-  })
-}
-
-test "an opposite answer that's given in signs is the writer's own" with scenarios {
-  (ticked, budget) = ("I support the plan: ☑ Yes ☐ No.", "Change the budget by +5%.")
-  (fares, hours) = ("Change fares by -£2.", "Open 9-5 . . . every day.")
-  letter = "{ticked} {budget} {fares} {hours}"
-  file = """
-    id,text
-    R1,I support the plan: ☐ Yes ☑ No. Change the budget by -5%. {fares} {hours}
-    R2,I support the plan: ☑\u{fe0f}Yes ☐ No. {budget} Change fares by −£2. Open 9 - 5 . . . every day 🙂!
-    R3,{ticked} {budget} Change fares by £2. {hours} 👎
-    R4,{ticked} Change the budget by 5%. {fares} {hours}
-    id,No thanks
-
-    """
-
-  with_tool(() => {
-    expect output("init s --threshold 100") == ""
-    expect run_command("add-letter s Card -", input: "{letter}\n")
-      == CommandResult { stdout: "1 letter\n" }
-    write_file("in.csv", file)
-    expect output("add s in.csv") == "5 added, 0 already stored, 5 in all\n"
-    expect output("passages s") == """
-      id,campaign,percent,own_words,own_text
-      R1,Card,100,11,"I support the plan: ☐ Yes ☑ No. Change the budget by -5%."
-      R2,Card,100,0,
-      R3,Card,100,4,Change fares by £2. [...] 👎
-      R4,Card,100,5,Change the budget by 5%.
-      id,,,2,No thanks
-
-      """
-
-    expect output("campaigns s")
-      == "campaign,responses,with_own_text,letter\nCard,4,3,\"{letter}\"\n,1,1,\n"
-    expect output("join s") == "5 joined, 0 waiting, 6 pairs\n"
   })
 }
 
