@@ -1,6 +1,8 @@
-// Joining, and then `pairs`, `groups` and `words`.
-import server/scenarios { CommandResult, run_command, write_file }
-import ../main { advises_join, expect_refusal, output, week_of_pairs, with_store, with_tool }
+// Joining and reindexing, and then `pairs`, `groups` and `words`.
+import server/scenarios { CommandResult, read_file_bytes, run_command, write_file }
+import ../main {
+  advises_join, expect_refusal, monday, output, week_of_pairs, with_store, with_tool,
+}
 import ../model { Model }
 import ../similarity { Percent }
 
@@ -62,6 +64,18 @@ test "distinctive words are listed by group" {
       3,eve,0,
 
       """
+  })
+}
+
+test "a new index has its own threshold, and the same responses" {
+  with_store(() => {
+    _ = output("join s")
+    expect output("reindex s --threshold 82") == "0 joined, 3 waiting, 0 pairs\n"
+    expect read_file_bytes("s/words-1.log") is none and read_file_bytes("s/pairs-1.log") is none
+    expect output("join s") == "3 joined, 0 waiting, 0 pairs\n"
+    _ = output("reindex s")
+    expect output("status s").starts_with("threshold: 82%\n")
+    expect output("responses s") == monday
   })
 }
 
