@@ -2,10 +2,10 @@
 part proofs/campaigns
 
 import parallel
-import ./intake { Response }
 import ./letters { Letters }
 import ./own_text { OwnText, Wording }
 import ./phrases { Phrase }
+import ./response { Response }
 import ./sentences
 import ./similarity { Percent }
 

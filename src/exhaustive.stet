@@ -3,8 +3,8 @@
 part proofs/exhaustive
 
 import ./index { Match }
-import ./intake { Response }
 import ./order { spells }
+import ./response { Response }
 import ./similarity { WordSet, is_enough, shared_words }
 import ./words
 

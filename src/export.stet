@@ -1,7 +1,7 @@
 // The rows of an exact export, which `add` has to read back.
 import csv
 import ./headings { Headings }
-import ./intake { Response }
+import ./response { Response }
 
 pub const heading_row = "id,text\n"
 

@@ -1,14 +1,10 @@
 // Reads responses from CSV, and decides which of them are new to a store.
-import bytes { Bytes }
 import csv
 import error
 import unicode
 import ./export
 import ./headings { Headings }
-
-pub data Response { id: Text, text: Text }
-
-pub Response is Bytes
+import ./response { Response }
 
 pub spec fn has_distinct_ids(responses: [Response]) -> Bool {
   responses.all_distinct(response => response.id)

@@ -2,10 +2,10 @@
 import parallel
 import ./exhaustive { are_its_pairs, is_index_of }
 import ./index { Index, Match }
-import ./intake { Response }
 import ./order { Usage, WordOrder, is_commonest_first }
 import ./rarity { Rarity, renumbering_keeps_the_words }
 import ./recheck
+import ./response { Response }
 import ./similarity { WordSet }
 import ./store { Indexed, Snapshot, Writer }
 

@@ -2,8 +2,8 @@
 // afresh, as a command does.
 import sim
 import system { FakeDisk }
-import ./intake { Response }
 import ./model { Model }
+import ./response { Response }
 
 with Fs, Disk, FileInfo, FileControl = FakeDisk.new()
 

@@ -7,8 +7,8 @@ part proofs/rarity
 
 import parallel
 import ./exhaustive { is_index_of }
-import ./intake { Response }
 import ./order { Usage, spells, user_count }
+import ./response { Response }
 import ./similarity { Rank, WordSet }
 
 pub type Rarity {

@@ -5,8 +5,8 @@
 import error
 import parallel
 import ./exhaustive { is_index_of }
-import ./intake { Response }
 import ./order { WordOrder }
+import ./response { Response }
 import ./store { Indexed }
 
 // Returns the index's word order, or fails if any set isn't what its text would give now.

@@ -9,10 +9,10 @@ import ./distinctive
 import ./export
 import ./groups { Grouping, are_linked, has_only_merged, no_group_crosses }
 import ./index { Match }
-import ./intake { Response }
 import ./letters { Letters }
 import ./manifest { Manifest }
 import ./recheck
+import ./response { Response }
 import ./similarity { Percent, WordSet }
 import ./store { PairBatch, PairCursor, Snapshot }
 import ./sweep { Sweep }

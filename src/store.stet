@@ -9,10 +9,10 @@ import file_trees
 import io
 import ./exhaustive { is_index_of }
 import ./index { Match }
-import ./intake { Response }
 import ./letters { Change, Letters }
 import ./log
 import ./manifest { IndexState, Manifest }
+import ./response { Response }
 import ./similarity { Percent, WordSet }
 
 pub const responses_name = "responses.log"

@@ -9,8 +9,8 @@ import parallel
 import ./exhaustive
 import ./groups { Grouping, are_linked, are_same_groups, has_only_merged, no_group_crosses }
 import ./index { Match, Number }
-import ./intake { Response }
 import ./lanes { Counts, Lane, Lanes }
+import ./response { Response }
 import ./similarity { Percent, Rank, WordSet, is_enough, is_pair, shared_words }
 
 // How many words past its prefix a first look at a set takes in. It affects only the speed.

@@ -1,10 +1,10 @@
 // The marks that protect a spreadsheet, and the exact export, which has none.
 import csv
 import server/scenarios { run_command, write_file }
-import ../intake
 import ../main {
   expect_refusal, monday, output, quoted, store_unchecked, tuesday, with_store, with_tool,
 }
+import ../response { Response }
 import ../store
 
 with scenarios
@@ -68,9 +68,9 @@ test "an exact export has no marks, and only the quotes that CSV needs" {
 test "an exact export adds nothing to its store, and gives an empty one the same responses" (
   rows: List<(List<Piece>, List<Piece>)>,
 ) {
-  var file = "id,text\n", expected = List<intake.Response>()
+  var file = "id,text\n", expected = List<Response>()
   for (id, text) in rows {
-    response = intake.Response { id: spelled(id).trim(), text: spelled(text) }
+    response = Response { id: spelled(id).trim(), text: spelled(text) }
 
     // `add` refuses an id that's blank or repeated.
     if response.id.is_empty() or expected.any(each => each.id == response.id) { continue }
