@@ -2,8 +2,8 @@
 import csv
 import error
 import unicode
-import ./export
-import ./headings { Headings }
+import ./headings { Headings, find_column, is_heading }
+import ./repeated_headings { RepeatCheck }
 import ./response { Response }
 
 pub spec fn has_distinct_ids(responses: [Response]) -> Bool {
@@ -12,14 +12,6 @@ pub spec fn has_distinct_ids(responses: [Response]) -> Bool {
 
 spec fn has_id(responses: [Response], id: Str) -> Bool {
   any response in responses { response.id == id }
-}
-
-spec fn is_heading(cell: [u8], wanted: Str) -> Bool {
-  cell.utf8() is some(heading)
-    and max(heading.size, wanted.size) <= Size.max_items()
-    and unicode.name_key(heading) returns _
-    and unicode.name_key(wanted) returns _
-    and unicode.name_key(heading) == unicode.name_key(wanted)
 }
 
 // The response has this row's text byte for byte, and its id without the spaces around it.
@@ -52,14 +44,15 @@ pub fn parse(contents: Str, id_heading: Str, text_heading: Str) -> List<Response
   width = reader.row.size
   id_column = find_column(reader.row, id_heading)
   text_column = find_column(reader.row, text_heading)
-  columns = Columns {
-    id: id_column,
-    text: text_column,
+  repeat_check = RepeatCheck {
+    contents,
+    id_column,
+    text_column,
     headings: Headings.new(id_heading, text_heading),
   }
 
   var responses = List<Response>(), ids = Set<Text>()
-  while next_row(edit reader, contents, columns) {
+  while repeat_check.next_row(edit reader) {
     invariant csv.table_of(reader.remaining(), ',') == rows[responses.size + 1..]
     invariant every at, response in responses {
       is_row_of(response, rows[at + 1], id_column, text_column)
@@ -69,10 +62,6 @@ pub fn parse(contents: Str, id_heading: Str, text_heading: Str) -> List<Response
     invariant has_distinct_ids(responses)
 
     line = reader.line
-    if columns.are_headed_by(reader.row) and not is_exported_response(contents, line, reader.row) {
-      fail repeated_headings(line)
-    }
-
     if reader.row.size != width {
       fail error.other("line {line}: expected {width} cells, but found {reader.row.size}")
     }
@@ -87,56 +76,6 @@ pub fn parse(contents: Str, id_heading: Str, text_heading: Str) -> List<Response
   }
 
   responses
-}
-
-data Columns { id: Int, text: Int, headings: Headings }
-
-fn Columns.are_headed_by(self, row: [Text]) -> Bool {
-  row.get(@id) is some(id) and row.get(@text) is some(text) and @headings.are(id, text)
-}
-
-fn repeated_headings(line: Int) -> error.Error {
-  error.other("line {line} repeats the heading row")
-}
-
-fn next_row(edit reader: csv.Reader, contents: Str, columns: Columns) -> Bool {
-  reader.next() catch problem {
-    if starts_another_file(contents, problem.line, columns) { fail repeated_headings(problem.line) }
-    fail problem
-  }
-}
-
-// A byte-order mark and then a quote are valid CSV only at the start of a file.
-fn starts_another_file(contents: Str, line: Int, columns: Columns) -> Bool {
-  var reader = csv.reader(from_line(contents, line), ',')
-  (reader.next() catch _ { false }) and columns.are_headed_by(reader.row)
-}
-
-fn from_line(contents: Str, line: Int) -> Str {
-  var rest = contents
-  for _ in 1..line {
-    rest = rest.cut('\n').1 else panic("the reader reached that line")
-  }
-
-  rest
-}
-
-// An exact export has to be accepted whole, even if a response in it reads like its headings.
-fn is_exported_response(contents: Str, line: Int, row: [Text]) -> Bool {
-  contents.starts_with(export.heading_row)
-    and row is [id, text]
-    and from_line(contents, line).starts_with(export.row(Response { id: unicode.trim(id), text }))
-}
-
-fn find_column(headings: [Text], wanted: Str) -> Int {
-  claim if succeeds {
-    0 <= result < headings.size and is_heading(headings[result], wanted)
-  }
-
-  keys = headings.map(heading => unicode.name_key(heading))
-  key = unicode.name_key(wanted)
-  if keys.count(each => each == key) > 1 { fail error.other("two columns are headed {wanted}") }
-  keys.find(key) else fail error.other("no column is headed {wanted}")
 }
 
 // Leaves out the responses that are stored already, so that adding a file again is harmless. Fails
