@@ -1,5 +1,5 @@
 // What's true of a grouping while the stored pairs are being linked.
-part of reports
+part of pairing
 
 // The pairs of the batch's first `count` responses are each within a group.
 spec fn has_linked(grouping: Grouping, batch: PairBatch, count: Int) -> Bool {
