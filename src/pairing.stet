@@ -7,9 +7,17 @@ import ./similarity { Percent, WordSet }
 import ./store { PairBatch, PairCursor, Snapshot }
 import ./sweep { Sweep }
 
-// A sweep doesn't use the stored pairs, but a report still refuses a store whose pairs are damaged.
-fn check_stored_pairs(snapshot: Snapshot) {
+// Where a report's pairs come from: the stored ones that meet a threshold, or a fresh comparison.
+type Source = stored(Percent) | swept(Sweep)
+
+// The stored pairs have all that's needed, unless the threshold is below the store's.
+fn choose_source(snapshot: Snapshot, sets: [WordSet], tried: Percent?) -> Source {
+  threshold = tried else snapshot.manifest.index.threshold
+  if threshold >= snapshot.manifest.index.threshold { return :stored(threshold) }
+
+  // A sweep doesn't use the stored pairs, but a report still fails if they're damaged.
   snapshot.each_pair((_, _) => {})
+  :swept(Sweep.new(threshold, sets))
 }
 
 // Passes on each pair that meets the threshold that's being tried, or else the store's.
@@ -19,22 +27,18 @@ pub fn each_pair<E>(
   tried: Percent?,
   visit: fn(Size, Match) fails E,
 ) {
-  threshold = tried else snapshot.manifest.index.threshold
-  if threshold < snapshot.manifest.index.threshold {
-    check_stored_pairs(snapshot)
-    Sweep.new(threshold, sets).each_pair(visit)
-    return
+  match choose_source(snapshot, sets, tried) {
+    :swept(fresh) => fresh.each_pair(visit)
+    :stored(threshold) => {
+      var cursor = PairCursor.new()
+      while next_kept_pairs(snapshot, sets, threshold, edit cursor) is some(batch) {
+        batch.each_pair(visit)
+      }
+    }
   }
-
-  snapshot.each_pair((later, found) => {
-    if still_meets(threshold, sets, later, found) { visit(later, found) }
-  })
 }
 
-fn still_meets(threshold: Percent, sets: [WordSet], later: Size, found: Match) -> Bool {
-  similarity.meets(threshold, found.shared, sets[later].ranks.size, sets[found.earlier].ranks.size)
-}
-
+// Returns the groups that those same pairs connect.
 pub fn groups_of(snapshot: Snapshot, sets: [WordSet], tried: Percent?) -> List<List<Size>> {
   require sets.size == snapshot.manifest.received
 
@@ -58,13 +62,10 @@ pub fn groups_of(snapshot: Snapshot, sets: [WordSet], tried: Percent?) -> List<L
     }
   }
 
-  threshold = tried else snapshot.manifest.index.threshold
-  if threshold < snapshot.manifest.index.threshold {
-    check_stored_pairs(snapshot)
-    return Sweep.new(threshold, sets).groups()
+  match choose_source(snapshot, sets, tried) {
+    :swept(fresh) => fresh.groups()
+    :stored(threshold) => stored_groups(snapshot, sets, threshold)
   }
-
-  stored_groups(snapshot, sets, threshold)
 }
 
 spec fn keeps_those_that_meet(
@@ -83,7 +84,8 @@ spec fn keeps_those_that_meet(
   }
 }
 
-// Reads a batch of the stored pairs, and keeps those that meet the threshold.
+// Reads a batch of the stored pairs, and keeps those that meet the threshold. They all meet the
+// store's own.
 fn next_kept_pairs(
   snapshot: Snapshot,
   sets: [WordSet],
@@ -119,6 +121,10 @@ fn next_kept_pairs(
   }
 
   batch
+}
+
+fn still_meets(threshold: Percent, sets: [WordSet], later: Size, found: Match) -> Bool {
+  similarity.meets(threshold, found.shared, sets[later].ranks.size, sets[found.earlier].ranks.size)
 }
 
 // No pair of the batch has just one of its responses on this side.

@@ -11,7 +11,7 @@ import ./pairing
 import ./recheck
 import ./response { Response }
 import ./similarity { Percent }
-import ./store { Snapshot }
+import ./store { Indexed, Snapshot }
 
 pub fn status(state: Manifest) -> Text {
   """
@@ -74,13 +74,19 @@ pub fn export_responses(responses: [Response]) {
   })
 }
 
-// A report on only some of the responses would look just like a whole one.
-fn check_joined(state: Manifest) {
+// Fails if the index is unfinished or outdated, since its report would look just like a right one.
+fn read_finished_join(snapshot: Snapshot) -> (List<Response>, Indexed) {
+  state = snapshot.manifest
   if state.waiting() > 0 {
     fail error.other(
       "only {state.index.joined} of {state.received} responses are joined, so run `akin join` first"
     )
   }
+
+  responses = snapshot.responses()
+  indexed = snapshot.indexed()
+  _ = recheck.index(responses, indexed)
+  (responses, indexed)
 }
 
 spec fn is_unfinished(state: Manifest) -> Bool { state.index.joined < state.received }
@@ -89,10 +95,7 @@ pub fn print_pairs(snapshot: Snapshot, tried: Percent?) {
   claim if is_unfinished(snapshot.manifest) { fails and print_table never called }
   claim before print_table(_, _) { store.has_read_a_right_index() }
 
-  check_joined(snapshot.manifest)
-  responses = snapshot.responses()
-  indexed = snapshot.indexed()
-  _ = recheck.index(responses, indexed)
+  (responses, indexed) = read_finished_join(snapshot)
   sizes = indexed.sets.map(set => set.ranks.size)
   print_table(["earlier", "later", "shared", "combined", "percent"], print_row => {
     pairing.each_pair(snapshot, indexed.sets, tried, (later, found) => {
@@ -114,10 +117,7 @@ pub fn print_groups(snapshot: Snapshot, tried: Percent?) {
   claim if is_unfinished(snapshot.manifest) { fails and print_table never called }
   claim before print_table(_, _) { store.has_read_a_right_index() }
 
-  check_joined(snapshot.manifest)
-  responses = snapshot.responses()
-  indexed = snapshot.indexed()
-  _ = recheck.index(responses, indexed)
+  (responses, indexed) = read_finished_join(snapshot)
   groups = pairing.groups_of(snapshot, indexed.sets, tried)
   print_table(["group", "size", "id"], print_row => {
     for at, members in groups {
@@ -133,10 +133,7 @@ pub fn print_words(snapshot: Snapshot, top: Size, tried: Percent?) {
   claim if is_unfinished(snapshot.manifest) { fails and print_table never called }
   claim before print_table(_, _) { store.has_read_a_right_index() }
 
-  check_joined(snapshot.manifest)
-  responses = snapshot.responses()
-  indexed = snapshot.indexed()
-  _ = recheck.index(responses, indexed)
+  (responses, indexed) = read_finished_join(snapshot)
   groups = pairing.groups_of(snapshot, indexed.sets, tried)
   found = distinctive.by_response(indexed.words, indexed.sets, groups)
   print_table(["group", "id", "count", "words"], print_row => {

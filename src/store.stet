@@ -171,6 +171,13 @@ pub spec fn has_read_a_right_index() -> Bool {
 // What one batch found: the matches of each response from `first` on.
 pub data PairBatch { first: Size, matches: List<List<Match>> }
 
+// Passes on each pair, as its later response and that one's match.
+pub fn PairBatch.each_pair<E>(self, visit: fn(Size, Match) fails E) {
+  for offset, matches in @matches {
+    for found in matches { visit(@first + offset, found) }
+  }
+}
+
 // How far the pairs have been read. There may be many millions, so they come a batch at a time.
 pub type PairCursor { at: Size = 0, responses: Size = 0, pairs: Size = 0 }
 
@@ -205,14 +212,9 @@ pub fn Snapshot.next_pairs(self, edit cursor: PairCursor) -> PairBatch? {
   PairBatch { first, matches }
 }
 
-// Passes on each pair, as its later response and that one's match.
 pub fn Snapshot.each_pair<E>(self, visit: fn(Size, Match) fails E) {
   var cursor = PairCursor.new()
-  while @next_pairs(edit cursor) is some(batch) {
-    for offset, matches in batch.matches {
-      for found in matches { visit(batch.first + offset, found) }
-    }
-  }
+  while @next_pairs(edit cursor) is some(batch) { batch.each_pair(visit) }
 }
 
 // The right to change a store, which lasts until it's dropped.
