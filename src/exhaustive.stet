@@ -2,10 +2,9 @@
 // these definitions, which know nothing of ranks, prefixes or filters.
 part proofs/exhaustive
 
-import ./index { Match }
 import ./order { spells }
 import ./response { Response }
-import ./similarity { WordSet, is_enough, shared_words }
+import ./similarity { Match, WordSet, is_enough, shared_words }
 import ./words
 
 pub spec fn words_in_both(a: Str, b: Str) -> Int { words.list(b).count(word => words.has(a, word)) }

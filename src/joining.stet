@@ -1,12 +1,12 @@
 // Brings the index up to date with the responses, a batch at a time.
 import parallel
 import ./exhaustive { are_its_pairs, is_index_of }
-import ./index { Index, Match }
 import ./order { Usage, WordOrder, is_commonest_first }
 import ./rarity { Rarity, renumbering_keeps_the_words }
 import ./recheck
 import ./response { Response }
-import ./similarity { WordSet }
+import ./search { SearchTable }
+import ./similarity { Match, WordSet }
 import ./store { Indexed, Snapshot, Writer }
 
 pub type Count = Int where it >= 1
@@ -76,69 +76,69 @@ pub fn run(edit writer: Writer, batch_size: Count, max_batches: Count?) {
   proof exhaustive.an_index_stays_right(responses, stored.words, stored.sets, [], new_words)
 
   rarity = Rarity.of(order.words, stored.sets, usage)
-  var index = Index.new(start.threshold)
-  index.add_all(rarity.renumbered(stored.sets))
+  var search = SearchTable.new(start.threshold)
+  search.add_all(rarity.renumbered(stored.sets))
 
   var batches = 0
-  while index.sets.size < responses.size and batches != max_batches {
+  while search.sets.size < responses.size and batches != max_batches {
     invariant if max_batches is some(limit) { batches <= limit }
-    invariant index.sets.size == start.joined + min(batches * batch_size, waiting.size)
-    invariant writer.manifest.index.joined == index.sets.size
-    invariant writer.manifest.index.threshold == index.threshold
-    invariant rarity.renumbers(stored.sets + writer.added_sets, index.sets)
+    invariant search.sets.size == start.joined + min(batches * batch_size, waiting.size)
+    invariant writer.manifest.index.joined == search.sets.size
+    invariant writer.manifest.index.threshold == search.threshold
+    invariant rarity.renumbers(stored.sets + writer.added_sets, search.sets)
     invariant order.words == stored.words + writer.added_words + new_words
     invariant is_index_of(responses, order.words, stored.sets + writer.added_sets)
 
-    first = index.sets.size
-    sets = index_next(edit index, order, rarity, responses, batch_size)
+    first = search.sets.size
+    sets = add_next(edit search, order, rarity, responses, batch_size)
     spec ranked = stored.sets + writer.added_sets + sets
-    proof renumbering_keeps_the_words(rarity, responses, order.words, ranked, index.sets)
+    proof renumbering_keeps_the_words(rarity, responses, order.words, ranked, search.sets)
     spec numbered_words = rarity.arranged(order.words)
-    matches = matches_from(index, first, proof_only(responses), proof_only(numbered_words))
+    matches = matches_from(search, first, proof_only(responses), proof_only(numbered_words))
     writer.commit_batch(Indexed { words: replace(edit new_words, []), sets }, matches)
     batches += 1
   }
 }
 
-// Adds at most `count` more of the responses to the index, and returns their sets to be stored.
-fn index_next(
-  edit index: Index,
+// Adds at most `count` more of the responses to the table, and returns their sets to be stored.
+fn add_next(
+  edit search: SearchTable,
   order: WordOrder,
   rarity: Rarity,
   responses: [Response],
   count: Count,
 ) -> List<WordSet> {
-  claim index.sets.size == old index.sets.size + result.size
-    and index.threshold == old index.threshold
-  claim index.sets.size == min(old index.sets.size + count, responses.size)
+  claim search.sets.size == old search.sets.size + result.size
+    and search.threshold == old search.threshold
+  claim search.sets.size == min(old search.sets.size + count, responses.size)
   claim every earlier: List<WordSet> {
-    if is_index_of(responses, order.words, earlier) and rarity.renumbers(earlier, old index.sets) {
+    if is_index_of(responses, order.words, earlier) and rarity.renumbers(earlier, old search.sets) {
       is_index_of(responses, order.words, earlier + result)
-        and rarity.renumbers(earlier + result, index.sets)
+        and rarity.renumbers(earlier + result, search.sets)
     }
   }
 
-  batch = responses[index.sets.size..].first_items(count)
+  batch = responses[search.sets.size..].first_items(count)
   sets = parallel.map(batch, each => order.word_set(each.text) else panic("every word was ranked"))
-  index.add_all(rarity.renumbered(sets))
+  search.add_all(rarity.renumbered(sets))
   sets
 }
 
 // Returns the matches of each response from `first` on.
 fn matches_from(
-  index: Index,
+  search: SearchTable,
   first: Size,
   responses: ProofOnly<List<Response>>,
   order: ProofOnly<List<Text>>,
 ) -> List<List<Match>> {
-  require first <= index.sets.size
-  claim result.size == index.sets.size - first
-  claim if is_index_of(responses, order, index.sets) {
+  require first <= search.sets.size
+  claim result.size == search.sets.size - first
+  claim if is_index_of(responses, order, search.sets) {
     every offset, found in result {
-      are_its_pairs(index.threshold, responses, first + offset, found)
+      are_its_pairs(search.threshold, responses, first + offset, found)
     }
   }
 
-  proof exhaustive.an_index_stands_for_its_texts(responses, order, index.sets)
-  parallel.filled_by(index.sets.size - first, offset => index.matches(first + offset))
+  proof exhaustive.an_index_stands_for_its_texts(responses, order, search.sets)
+  parallel.filled_by(search.sets.size - first, offset => search.matches(first + offset))
 }

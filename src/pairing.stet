@@ -2,8 +2,7 @@
 part proofs/pairing
 
 import ./groups { Grouping, are_linked, has_only_merged, no_group_crosses }
-import ./index { Match }
-import ./similarity { Percent, WordSet }
+import ./similarity { Match, Percent, WordSet }
 import ./store { PairBatch, PairCursor, Snapshot }
 import ./sweep { Sweep }
 

@@ -1,5 +1,6 @@
 // Says when two responses are a pair, and what follows from that about their sizes.
 import bytes { Bytes }
+import ./response { ResponseNumber }
 
 // A threshold: how many of the words that either response uses have to be in both.
 pub type Percent = Int where 1 <= it <= 100
@@ -20,6 +21,11 @@ pub fn WordSet.of(take ranks: List<Rank>) -> WordSet {
   ranks.dedup()
   WordSet { ranks }
 }
+
+// An earlier response that's a pair with some later one, and how many words they share.
+pub data Match { earlier: ResponseNumber, shared: u32 }
+
+pub Match is Bytes
 
 pub spec fn shared_words(a: [Rank], b: [Rank]) -> Int { b.count(rank => a.has(rank)) }
 
@@ -47,12 +53,12 @@ pub fn min_shared(threshold: Percent, a_size: Size, b_size: Size) -> Int {
   max((threshold * (a_size + b_size)).ceil_div(100 + threshold), 1)
 }
 
-// Returns how many of a set's rarest words go in the index. Those that are left out are too few to
+// Returns how many of a set's first words make up its prefix. Those after them are too few to
 // make it a pair with any other set.
 pub fn prefix_size(threshold: Percent, size: Size) -> Size {
   claim result <= size
 
-  // A position is indexed just when the words from there on could be enough by themselves.
+  // A position is in the prefix just when the words from there on could be enough by themselves.
   claim every at in 0..size { (at < result) == (100 * (size - at) >= threshold * size) }
 
   if size == 0 { return 0 }

@@ -21,6 +21,6 @@ test "sets with no words can't share enough" {
   expect prefix_size(each(1, 100), 0) == 0
 }
 
-test "a higher threshold indexes fewer words" {
+test "a higher threshold gives a shorter prefix" {
   expect [1, 50, 80, 100].map(threshold => prefix_size(threshold, 10)) == [10, 6, 3, 1]
 }

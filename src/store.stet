@@ -8,12 +8,11 @@ import error
 import file_trees
 import io
 import ./exhaustive { is_index_of }
-import ./index { Match }
 import ./letters { Change, Letters }
 import ./log
 import ./manifest { IndexState, Manifest }
 import ./response { Response }
-import ./similarity { Percent, WordSet }
+import ./similarity { Match, Percent, WordSet }
 
 pub const responses_name = "responses.log"
 pub const letters_name = "letters.log"

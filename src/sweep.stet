@@ -1,6 +1,6 @@
 // Finds the pairs at a threshold below the store's, where the stored ones aren't enough.
 //
-// A report can't wait for a join, whose index rules out less and less as the threshold falls. So
+// A report can't wait for a join, whose search rules out less and less as the threshold falls. So
 // this takes a block of responses at a time, gives each a lane, and counts the words that another
 // response shares with all of them at once.
 part proofs/sweep
@@ -8,10 +8,9 @@ part proofs/sweep
 import parallel
 import ./exhaustive
 import ./groups { Grouping, are_linked, are_same_groups, has_only_merged, no_group_crosses }
-import ./index { Match, Number }
 import ./lanes { Counts, Lane, Lanes }
-import ./response { Response }
-import ./similarity { Percent, Rank, WordSet, is_enough, is_pair, shared_words }
+import ./response { Response, ResponseNumber }
+import ./similarity { Match, Percent, Rank, WordSet, is_enough, is_pair, shared_words }
 
 // How many words past its prefix a first look at a set takes in. It affects only the speed.
 const margin = 6
@@ -206,7 +205,7 @@ fn Sweep.matches_in(self, overlaps: [Overlap], first: Size, lane: Lane) -> List<
 
     if overlap.response < first + lane and overlap.paired.has(lane) {
       shared = u32(overlap.shared.get(lane))
-      matches.push(Match { earlier: Number(overlap.response), shared })
+      matches.push(Match { earlier: ResponseNumber(overlap.response), shared })
     }
   }
 

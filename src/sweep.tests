@@ -8,7 +8,7 @@ fn expect_exhaustive(threshold: Percent, drawn: [List<Rank>]) {
     for earlier, b in sets[..later] {
       shared = a.ranks.count(rank => b.ranks.has(rank))
       if shared > 0 and 100 * shared >= threshold * (a.ranks.size + b.ranks.size - shared) {
-        expected.push((later, Match { earlier: Number(earlier), shared: u32(shared) }))
+        expected.push((later, Match { earlier: ResponseNumber(earlier), shared: u32(shared) }))
       }
     }
   }

@@ -1,26 +1,19 @@
 // Finds a response's pairs without comparing it with every other response.
 //
 // Take the rarest word that a pair shares. Every other shared word comes after it in both sets, so
-// it has to come early in both, or too few would be left. So the index holds only the first few
+// it has to come early in both, or too few would be left. So the table holds only the first few
 // words of each set, its prefix, and is searched only for the words of a prefix.
-part proofs/index
+part proofs/search
 
 import bitset { BitSet }
-import bytes { Bytes }
-import ./similarity { Percent, Rank, WordSet, is_enough, is_pair, shared_words }
-
-// Responses are numbered from 0, in the order in which they were received.
-pub type Number = u32
-
-// An earlier response that's a pair with some later one, and how many words they share.
-pub data Match { earlier: Number, shared: u32 }
-
-pub Match is Bytes
+import ./response { ResponseNumber }
+import ./similarity { Match, Percent, Rank, WordSet, is_enough, is_pair, shared_words }
 
 // Says that a response of `size` words has some word in its prefix, at this position.
-data Posting { response: Number, size: u32, position: u32 }
+data Posting { response: ResponseNumber, size: u32, position: u32 }
 
-pub type Index {
+// A join builds this in memory. It's no part of the stored index.
+pub type SearchTable {
   pub readonly threshold: Percent,
   pub readonly sets: List<WordSet> = [],  // by response
   postings: List<List<Posting>> = [],     // by rank
@@ -56,13 +49,13 @@ spec fn is_posted(postings: [List<Posting>], ranks: [Rank], response: Int, posit
     }
 }
 
-pub fn Index.new(threshold: Percent) -> Index { Index { threshold } }
+pub fn SearchTable.new(threshold: Percent) -> SearchTable { SearchTable { threshold } }
 
 // Adds the next response.
-pub fn Index.add(edit self, take set: WordSet) {
+pub fn SearchTable.add(edit self, take set: WordSet) {
   claim @sets == old @sets + [old set] and @threshold == old @threshold
 
-  response = Number(@sets.size)
+  response = ResponseNumber(@sets.size)
   size = u32(set.ranks.size)
   for position in 0..similarity.prefix_size(@threshold, size) {
     invariant every done in 0..position { is_posted(@postings, set.ranks, response, done) }
@@ -83,14 +76,14 @@ pub fn Index.add(edit self, take set: WordSet) {
   @sets.push(set)
 }
 
-pub fn Index.add_all(edit self, take sets: List<WordSet>) {
+pub fn SearchTable.add_all(edit self, take sets: List<WordSet>) {
   claim @sets == old @sets + old sets and @threshold == old @threshold
 
   for set in take sets { @add(set) }
 }
 
 // Returns the pairs that a response makes with the ones before it.
-pub fn Index.matches(self, response: Size) -> List<Match> {
+pub fn SearchTable.matches(self, response: Size) -> List<Match> {
   require response < @sets.size
 
   // No pair is missed.
@@ -122,7 +115,7 @@ pub fn Index.matches(self, response: Size) -> List<Match> {
     prove other.count(rank => own_words.has(rank)) == shared_words(own, other)
     needed = similarity.min_shared(@threshold, own.size, other.size)
     if count_shared(own_words, other, needed) is some(shared) {
-      matches.push(Match { earlier: Number(earlier), shared: u32(shared) })
+      matches.push(Match { earlier: ResponseNumber(earlier), shared: u32(shared) })
     }
   }
 
@@ -130,7 +123,7 @@ pub fn Index.matches(self, response: Size) -> List<Match> {
 }
 
 // Returns the earlier responses that share a prefix word with this one, and pass both filters.
-fn Index.candidates(self, response: Size) -> BitSet {
+fn SearchTable.candidates(self, response: Size) -> BitSet {
   require response < @sets.size
   claim every number: Int {
     if result.has(number) { number < response }

@@ -1,5 +1,5 @@
 // Why the prefixes and the filters can't lose a pair.
-part of index
+part of search
 
 spec fn is_rarest_first(ranks: [Rank]) -> Bool {
   every j in 0..ranks.size {
@@ -46,12 +46,12 @@ proof fn overlap_has_a_start(a: [Rank], b: [Rank]) {
 }
 
 // The search meets the earlier response under the rarest word that the two share.
-spec fn is_reachable(index: Index, own: [Rank], earlier: Int, position: Int) -> Bool {
+spec fn is_reachable(search: SearchTable, own: [Rank], earlier: Int, position: Int) -> Bool {
   0 <= position < own.size
-    and 100 * (own.size - position) >= index.threshold * own.size
-    and own[position] < index.postings.size
-    and any posting in index.postings[own[position]] {
-      posting.response == earlier and passes_filters(index.threshold, own.size, position, posting)
+    and 100 * (own.size - position) >= search.threshold * own.size
+    and own[position] < search.postings.size
+    and any posting in search.postings[own[position]] {
+      posting.response == earlier and passes_filters(search.threshold, own.size, position, posting)
     }
 }
 
@@ -65,17 +65,17 @@ spec fn passes_filters(threshold: Int, size: Int, position: Int, other: Posting)
     )
 }
 
-proof fn a_pair_is_reachable(index: Index, response: Int, earlier: Int) {
-  require 0 <= earlier < response < index.sets.size
-  require is_pair(index.threshold, index.sets[response].ranks, index.sets[earlier].ranks)
+proof fn a_pair_is_reachable(search: SearchTable, response: Int, earlier: Int) {
+  require 0 <= earlier < response < search.sets.size
+  require is_pair(search.threshold, search.sets[response].ranks, search.sets[earlier].ranks)
   claim is_reachable(
-    index,
-    index.sets[response].ranks,
+    search,
+    search.sets[response].ranks,
     earlier,
-    overlap_start(index.sets[response].ranks, index.sets[earlier].ranks).0,
+    overlap_start(search.sets[response].ranks, search.sets[earlier].ranks).0,
   )
 
-  a = index.sets[response].ranks
-  b = index.sets[earlier].ranks
+  a = search.sets[response].ranks
+  b = search.sets[earlier].ranks
   overlap_has_a_start(a, b)
 }

@@ -1,25 +1,25 @@
 import random
 
-fn index_of(threshold: Percent, sets: [List<Rank>]) -> Index {
-  var index = Index.new(threshold)
-  for ranks in sets { index.add(WordSet.of(ranks)) }
-  index
+fn table_of(threshold: Percent, sets: [List<Rank>]) -> SearchTable {
+  var search = SearchTable.new(threshold)
+  for ranks in sets { search.add(WordSet.of(ranks)) }
+  search
 }
 
 // Compares every set with every earlier one, using none of the join's code.
 fn expect_exhaustive(threshold: Percent, sets: [List<Rank>]) {
-  index = index_of(threshold, sets)
+  search = table_of(threshold, sets)
   plain_sets = sets.map(ranks => Set.of(ranks))
   for later, a in plain_sets {
     var expected = List<Match>()
     for earlier, b in plain_sets[..later] {
       shared = a.intersection(b).size
       if shared > 0 and shared * 100 >= threshold * a.union(b).size {
-        expected.push(Match { earlier: Number(earlier), shared: u32(shared) })
+        expected.push(Match { earlier: ResponseNumber(earlier), shared: u32(shared) })
       }
     }
 
-    expect index.matches(later) == expected
+    expect search.matches(later) == expected
   }
 }
 
@@ -51,16 +51,16 @@ test "a search finds exactly the pairs of edited copies of a long letter" {
 
 // A filter that let everything through would give the same pairs, only slowly.
 test "sharing only common words doesn't make a candidate" {
-  index = index_of(80, [[9, 3, 2, 1, 0, 8], [7, 3, 2, 1, 0, 6]])
-  expect index.postings.sum(list => list.size) == 4
-  expect index.candidates(1).is_empty()
+  search = table_of(80, [[9, 3, 2, 1, 0, 8], [7, 3, 2, 1, 0, 6]])
+  expect search.postings.sum(list => list.size) == 4
+  expect search.candidates(1).is_empty()
 }
 
 test "sharing a rare word with a much shorter response doesn't make a candidate" {
-  expect index_of(80, [[9, 0], [9, 3, 2, 1, 0]]).candidates(1).is_empty()
+  expect table_of(80, [[9, 0], [9, 3, 2, 1, 0]]).candidates(1).is_empty()
 }
 
 test "sharing a rare word too late in both sets doesn't make a candidate" {
-  expect index_of(80, [[9, 7, 2, 1, 0], [8, 7, 2, 1, 0]]).candidates(1).is_empty()
-  expect index_of(66, [[9, 7, 2, 1, 0], [8, 7, 2, 1, 0]]).candidates(1).list() == [0]
+  expect table_of(80, [[9, 7, 2, 1, 0], [8, 7, 2, 1, 0]]).candidates(1).is_empty()
+  expect table_of(66, [[9, 7, 2, 1, 0], [8, 7, 2, 1, 0]]).candidates(1).list() == [0]
 }
