@@ -4,7 +4,7 @@ import ./similarity { Rank, WordSet }
 // Whether a word that `users` of a group's members use is distinctive.
 fn is_distinctive(users: Int, group_size: Int) -> Bool { users == 1 or 2 * users <= group_size }
 
-// Returns each response's distinctive words, rarest first, and then alphabetically.
+// Returns each response's distinctive words, rarest first, and then in code-point order.
 //
 // Rarity is counted afresh, since the index's order reflects only the responses that it started
 // with, and a report shouldn't depend on when each one arrived.

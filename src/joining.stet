@@ -1,8 +1,11 @@
 // Brings the index up to date with the responses, a batch at a time.
+//
+// Words have two numberings here. A WordSet has their ranks in the word order, which are stored and
+// never change. A KeySet has their search keys, which follow rarity and last for just one run.
 import parallel
 import ./exhaustive { are_its_pairs, is_index_of }
 import ./order { Usage, WordOrder, is_commonest_first }
-import ./rarity { Rarity, renumbering_keeps_the_words }
+import ./rarity { Rarity, compare_as_texts, keys_change_no_overlap }
 import ./recheck
 import ./response { Response }
 import ./search { SearchTable }
@@ -39,8 +42,8 @@ pub fn run(edit writer: Writer, batch_size: Count, max_batches: Count?) {
       }
   }
 
-  // The words that it adds to the order end with the rarest, which the stored sets start with.
-  // They're counted in all the responses that were waiting.
+  // The words that it adds to the order start with the commonest, as counted in all the responses
+  // that were waiting.
   claim before Writer.commit_batch(so_far, batch, _) {
     last Snapshot.responses returned received
       and is_commonest_first(
@@ -77,25 +80,24 @@ pub fn run(edit writer: Writer, batch_size: Count, max_batches: Count?) {
 
   rarity = Rarity.of(order.words, stored.sets, usage)
   var search = SearchTable.new(start.threshold)
-  search.add_all(rarity.renumbered(stored.sets))
+  search.add_all(rarity.key_sets(stored.sets))
 
   var batches = 0
-  while search.sets.size < responses.size and batches != max_batches {
+  while search.key_sets.size < responses.size and batches != max_batches {
     invariant if max_batches is some(limit) { batches <= limit }
-    invariant search.sets.size == start.joined + min(batches * batch_size, waiting.size)
-    invariant writer.manifest.index.joined == search.sets.size
+    invariant search.key_sets.size == start.joined + min(batches * batch_size, waiting.size)
+    invariant writer.manifest.index.joined == search.key_sets.size
     invariant writer.manifest.index.threshold == search.threshold
-    invariant rarity.renumbers(stored.sets + writer.added_sets, search.sets)
+    invariant rarity.are_same_sets(stored.sets + writer.added_sets, search.key_sets)
     invariant order.words == stored.words + writer.added_words + new_words
     invariant is_index_of(responses, order.words, stored.sets + writer.added_sets)
 
-    first = search.sets.size
-    sets = add_next(edit search, order, rarity, responses, batch_size)
-    spec ranked = stored.sets + writer.added_sets + sets
-    proof renumbering_keeps_the_words(rarity, responses, order.words, ranked, search.sets)
-    spec numbered_words = rarity.arranged(order.words)
-    matches = matches_from(search, first, proof_only(responses), proof_only(numbered_words))
-    writer.commit_batch(Indexed { words: replace(edit new_words, []), sets }, matches)
+    first = search.key_sets.size
+    word_sets = add_next(edit search, order, rarity, responses, batch_size)
+    spec all_word_sets = stored.sets + writer.added_sets + word_sets
+    proof keys_change_no_overlap(rarity, responses, order.words, all_word_sets, search.key_sets)
+    matches = matches_from(search, first, proof_only(responses))
+    writer.commit_batch(Indexed { words: replace(edit new_words, []), sets: word_sets }, matches)
     batches += 1
   }
 }
@@ -108,20 +110,22 @@ fn add_next(
   responses: [Response],
   count: Count,
 ) -> List<WordSet> {
-  claim search.sets.size == old search.sets.size + result.size
+  claim search.key_sets.size == old search.key_sets.size + result.size
     and search.threshold == old search.threshold
-  claim search.sets.size == min(old search.sets.size + count, responses.size)
+  claim search.key_sets.size == min(old search.key_sets.size + count, responses.size)
   claim every earlier: List<WordSet> {
-    if is_index_of(responses, order.words, earlier) and rarity.renumbers(earlier, old search.sets) {
+    if is_index_of(responses, order.words, earlier)
+        and rarity.are_same_sets(earlier, old search.key_sets) {
       is_index_of(responses, order.words, earlier + result)
-        and rarity.renumbers(earlier + result, search.sets)
+        and rarity.are_same_sets(earlier + result, search.key_sets)
     }
   }
 
-  batch = responses[search.sets.size..].first_items(count)
-  sets = parallel.map(batch, each => order.word_set(each.text) else panic("every word was ranked"))
-  search.add_all(rarity.renumbered(sets))
-  sets
+  batch = responses[search.key_sets.size..].first_items(count)
+  word_sets =
+    parallel.map(batch, each => order.word_set(each.text) else panic("every word was ranked"))
+  search.add_all(rarity.key_sets(word_sets))
+  word_sets
 }
 
 // Returns the matches of each response from `first` on.
@@ -129,16 +133,14 @@ fn matches_from(
   search: SearchTable,
   first: Size,
   responses: ProofOnly<List<Response>>,
-  order: ProofOnly<List<Text>>,
 ) -> List<List<Match>> {
-  require first <= search.sets.size
-  claim result.size == search.sets.size - first
-  claim if is_index_of(responses, order, search.sets) {
+  require first <= search.key_sets.size
+  claim result.size == search.key_sets.size - first
+  claim if compare_as_texts(responses, search.key_sets) {
     every offset, found in result {
       are_its_pairs(search.threshold, responses, first + offset, found)
     }
   }
 
-  proof exhaustive.an_index_stands_for_its_texts(responses, order, search.sets)
-  parallel.filled_by(search.sets.size - first, offset => search.matches(first + offset))
+  parallel.filled_by(search.key_sets.size - first, offset => search.matches(first + offset))
 }

@@ -25,7 +25,7 @@ fn reindex() { _ = store.replace_index("s", 80) }
 
 fn stored_order() -> List<Text> { store.open("s").indexed().words }
 
-// Spells out each stored set. The index holds its first few words.
+// Spells out each stored set, from its highest rank to its lowest.
 fn stored_sets() -> List<Text> {
   stored = store.open("s").indexed()
   stored.sets.map(set => set.ranks.map(rank => stored.words[rank][..]).join(" "))
@@ -33,7 +33,7 @@ fn stored_sets() -> List<Text> {
 
 const letters: List<Text> = ["zoo zoo zoo the", "the park", "the park bench"]
 
-test "each stored set starts with its rarest words" {
+test "after a first join, each stored set starts with its rarest words" {
   store.create("s", 80)
   receive(letters)
   join(batch_size: each(1, 2, 3))
@@ -101,6 +101,6 @@ test "after every step, the stored order and sets are a plain model's" (steps: L
     }
 
     expect stored_order() == expected.order
-    expect stored_sets() == expected.rarest_first()
+    expect stored_sets() == expected.stored_sets()
   }
 }

@@ -5,7 +5,7 @@ pub data Model {
   percent: Int,
   responses: List<Set<Text>> = [],
   joined: Int = 0,
-  order: List<Text> = [],  // commonest first
+  order: List<Text> = [],  // each join's new words, commonest first
 }
 
 // Ranks the new words of all that's waiting, and joins at most `limit` responses.
@@ -19,8 +19,8 @@ pub fn Model.join(edit self, limit: Int) {
 
 pub fn Model.reindex(edit self, percent: Int) { self = Model { percent, responses: @responses } }
 
-// Returns the words of each response that's joined.
-pub fn Model.rarest_first(self) -> List<Text> {
+// Returns the words of each response that's joined, starting with the last in the order.
+pub fn Model.stored_sets(self) -> List<Text> {
   @responses[..@joined].map(words => @order.reversed().filter(word => words.has(word)).join(" "))
 }
 

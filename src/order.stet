@@ -1,4 +1,4 @@
-// The order of an index's words, from the commonest to the rarest.
+// The order of an index's words. Each join adds its new ones at the end, commonest first.
 //
 // The stored sets name their words by rank, and are sorted by it. So a word is ranked once, and
 // later responses never move it.
@@ -27,7 +27,7 @@ pub spec fn spells(order: [Text], set: WordSet, text: Str) -> Bool {
 
 pub fn WordOrder.new() -> WordOrder { WordOrder {} }
 
-// Ranks a word as the rarest of all, unless it has a rank already.
+// Puts a word at the end of the order, unless it has a rank already.
 pub fn WordOrder.add(edit self, word: Text) {
   claim @ranks.has(word)
   claim @words == if (old @words).has(word) { old @words } else { old @words + [word] }
@@ -84,7 +84,7 @@ pub fn Usage.of(texts: [Str]) -> Usage {
 pub fn Usage.users_of(self, word: Str) -> Int { @users.get(word) else 0 }
 
 // Returns the words of these texts that have no rank yet, starting with those that the most texts
-// use. Ties are alphabetical, so the order of the texts makes no difference.
+// use. Ties are in code-point order, so the order of the texts makes no difference.
 pub fn WordOrder.unranked_words(self, usage: Usage) -> List<Text> {
   claim every word: Text {
     result.has(word) == (user_count(usage.texts, word) > 0 and not @words.has(word))

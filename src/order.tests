@@ -2,7 +2,7 @@ fn WordOrder.learn(edit self, texts: [Str]) {
   for word in @unranked_words(Usage.of(texts)) { @add(word) }
 }
 
-test "words are ranked by how many responses use them, and then alphabetically" {
+test "words are ranked by how many responses use them, and then in code-point order" {
   var order = WordOrder.new()
   order.learn(["zoo zoo zoo the", "the park", "the park bench"])
   expect order.words == ["the", "park", "bench", "zoo"]

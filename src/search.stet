@@ -6,8 +6,9 @@
 part proofs/search
 
 import bitset { BitSet }
+import ./rarity { KeySet, SearchKey }
 import ./response { ResponseNumber }
-import ./similarity { Match, Percent, Rank, WordSet, is_enough, is_pair, shared_words }
+import ./similarity { Match, Percent, is_enough, is_pair, shared_words }
 
 // Says that a response of `size` words has some word in its prefix, at this position.
 data Posting { response: ResponseNumber, size: u32, position: u32 }
@@ -15,80 +16,85 @@ data Posting { response: ResponseNumber, size: u32, position: u32 }
 // A join builds this in memory. It's no part of the stored index.
 pub type SearchTable {
   pub readonly threshold: Percent,
-  pub readonly sets: List<WordSet> = [],  // by response
-  postings: List<List<Posting>> = [],     // by rank
+  pub readonly key_sets: List<KeySet> = [],  // by response
+  postings: List<List<Posting>> = [],        // by key
 }
   // Every word of every prefix has its posting.
-  claim every response, set in @sets {
-    every position in 0..set.ranks.size {
-      if 100 * (set.ranks.size - position) >= @threshold * set.ranks.size {
-        is_posted(@postings, set.ranks, response, position)
+  claim every response, set in @key_sets {
+    every position in 0..set.keys.size {
+      if 100 * (set.keys.size - position) >= @threshold * set.keys.size {
+        is_posted(@postings, set.keys, response, position)
       }
     }
   }
 
   // No other word has one.
-  claim every rank, postings in @postings {
+  claim every key, postings in @postings {
     every posting in postings {
-      @sets.get(posting.response) is some(set)
-        and is_in_prefix(@threshold, set.ranks, posting.position, rank)
+      @key_sets.get(posting.response) is some(set)
+        and is_in_prefix(@threshold, set.keys, posting.position, key)
     }
   }
 
-spec fn is_in_prefix(threshold: Int, ranks: [Rank], position: Int, rank: Int) -> Bool {
-  0 <= position < ranks.size
-    and ranks[position] == rank
-    and 100 * (ranks.size - position) >= threshold * ranks.size
+spec fn is_in_prefix(threshold: Int, keys: [SearchKey], position: Int, key: Int) -> Bool {
+  0 <= position < keys.size
+    and keys[position] == key
+    and 100 * (keys.size - position) >= threshold * keys.size
 }
 
-spec fn is_posted(postings: [List<Posting>], ranks: [Rank], response: Int, position: Int) -> Bool {
-  0 <= position < ranks.size
-    and ranks[position] < postings.size
-    and any posting in postings[ranks[position]] {
-      posting.response == response and posting.size == ranks.size and posting.position == position
+spec fn is_posted(
+  postings: [List<Posting>],
+  keys: [SearchKey],
+  response: Int,
+  position: Int,
+) -> Bool {
+  0 <= position < keys.size
+    and keys[position] < postings.size
+    and any posting in postings[keys[position]] {
+      posting.response == response and posting.size == keys.size and posting.position == position
     }
 }
 
 pub fn SearchTable.new(threshold: Percent) -> SearchTable { SearchTable { threshold } }
 
 // Adds the next response.
-pub fn SearchTable.add(edit self, take set: WordSet) {
-  claim @sets == old @sets + [old set] and @threshold == old @threshold
+pub fn SearchTable.add(edit self, take set: KeySet) {
+  claim @key_sets == old @key_sets + [old set] and @threshold == old @threshold
 
-  response = ResponseNumber(@sets.size)
-  size = u32(set.ranks.size)
+  response = ResponseNumber(@key_sets.size)
+  size = u32(set.keys.size)
   for position in 0..similarity.prefix_size(@threshold, size) {
-    invariant every done in 0..position { is_posted(@postings, set.ranks, response, done) }
+    invariant every done in 0..position { is_posted(@postings, set.keys, response, done) }
 
     // The new postings belong to a set that hasn't been pushed yet.
     invariant every each, postings in @postings {
       every posting in postings {
-        (@sets + [set]).get(posting.response) is some(owner)
-          and is_in_prefix(@threshold, owner.ranks, posting.position, each)
+        (@key_sets + [set]).get(posting.response) is some(owner)
+          and is_in_prefix(@threshold, owner.keys, posting.position, each)
       }
     }
 
-    rank = Int(set.ranks[position])
-    @postings.grow_to(rank + 1, [])
-    @postings[rank].push(Posting { response, size, position: u32(position) })
+    key = Int(set.keys[position])
+    @postings.grow_to(key + 1, [])
+    @postings[key].push(Posting { response, size, position: u32(position) })
   }
 
-  @sets.push(set)
+  @key_sets.push(set)
 }
 
-pub fn SearchTable.add_all(edit self, take sets: List<WordSet>) {
-  claim @sets == old @sets + old sets and @threshold == old @threshold
+pub fn SearchTable.add_all(edit self, take sets: List<KeySet>) {
+  claim @key_sets == old @key_sets + old sets and @threshold == old @threshold
 
   for set in take sets { @add(set) }
 }
 
 // Returns the pairs that a response makes with the ones before it.
 pub fn SearchTable.matches(self, response: Size) -> List<Match> {
-  require response < @sets.size
+  require response < @key_sets.size
 
   // No pair is missed.
   claim every earlier in 0..response {
-    if is_pair(@threshold, @sets[response].ranks, @sets[earlier].ranks) {
+    if is_pair(@threshold, @key_sets[response].keys, @key_sets[earlier].keys) {
       any found in result { found.earlier == earlier }
     }
   }
@@ -96,23 +102,23 @@ pub fn SearchTable.matches(self, response: Size) -> List<Match> {
   // No pair is made up, and each has the right count.
   claim every found in result {
     found.earlier < response
-      and is_pair(@threshold, @sets[response].ranks, @sets[found.earlier].ranks)
-      and found.shared == shared_words(@sets[response].ranks, @sets[found.earlier].ranks)
+      and is_pair(@threshold, @key_sets[response].keys, @key_sets[found.earlier].keys)
+      and found.shared == shared_words(@key_sets[response].keys, @key_sets[found.earlier].keys)
   }
 
   // No pair is listed twice.
   claim every at in 1..result.size { result[at - 1].earlier < result[at].earlier }
 
-  own = @sets[response].ranks
-  own_words = BitSet.of(own.map(rank => Size(rank)))
+  own = @key_sets[response].keys
+  own_words = BitSet.of(own.map(key => Size(key)))
   var matches = List<Match>()
   candidates = @candidates(response).list()
-  prove every rank: Rank { own_words.has(rank) == own.has(rank) }
+  prove every key: SearchKey { own_words.has(key) == own.has(key) }
   for at, earlier in candidates {
     invariant every found in matches { at > 0 and found.earlier <= candidates[at - 1] }
 
-    other = @sets[earlier].ranks
-    prove other.count(rank => own_words.has(rank)) == shared_words(own, other)
+    other = @key_sets[earlier].keys
+    prove other.count(key => own_words.has(key)) == shared_words(own, other)
     needed = similarity.min_shared(@threshold, own.size, other.size)
     if count_shared(own_words, other, needed) is some(shared) {
       matches.push(Match { earlier: ResponseNumber(earlier), shared: u32(shared) })
@@ -124,16 +130,18 @@ pub fn SearchTable.matches(self, response: Size) -> List<Match> {
 
 // Returns the earlier responses that share a prefix word with this one, and pass both filters.
 fn SearchTable.candidates(self, response: Size) -> BitSet {
-  require response < @sets.size
+  require response < @key_sets.size
   claim every number: Int {
     if result.has(number) { number < response }
   }
 
   claim every earlier in 0..response {
-    if is_pair(@threshold, @sets[response].ranks, @sets[earlier].ranks) { result.has(earlier) }
+    if is_pair(@threshold, @key_sets[response].keys, @key_sets[earlier].keys) {
+      result.has(earlier)
+    }
   }
 
-  own = @sets[response].ranks
+  own = @key_sets[response].keys
   var candidates = BitSet.new()
   for position in 0..similarity.prefix_size(@threshold, own.size) {
     invariant every earlier in 0..response {
@@ -159,7 +167,7 @@ fn SearchTable.candidates(self, response: Size) -> BitSet {
   }
 
   prove every earlier in 0..response {
-    if is_pair(@threshold, own, @sets[earlier].ranks) { candidates.has(earlier) }
+    if is_pair(@threshold, own, @key_sets[earlier].keys) { candidates.has(earlier) }
   } by {
     a_pair_is_reachable(self, response, earlier)
   }
@@ -184,17 +192,17 @@ fn positions_allow(threshold: Percent, size: Size, position: Size, other: Postin
 }
 
 // Returns how many of `other` are in `own`, or none as soon as that has to be less than `needed`.
-fn count_shared(own: BitSet, other: [Rank], needed: Int) -> Int? {
-  spec shared = other.count(rank => own.has(rank))
+fn count_shared(own: BitSet, other: [SearchKey], needed: Int) -> Int? {
+  spec shared = other.count(key => own.has(key))
   claim if shared >= needed { result == shared } else { result is none }
 
   var possible: Int = other.size
-  for at, rank in other {
+  for at, key in other {
     // What's possible is the words found so far, and all of those that haven't been looked at.
     invariant possible == other[..at].count(each => own.has(each)) + other.size - at
 
     if possible < needed { break }
-    possible -= Int(not own.has(rank))
+    possible -= Int(not own.has(key))
   }
 
   if possible >= needed { possible } else { none }

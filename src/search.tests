@@ -1,15 +1,15 @@
 import random
 
-fn table_of(threshold: Percent, sets: [List<Rank>]) -> SearchTable {
+fn table_of(threshold: Percent, sets: [List<SearchKey>]) -> SearchTable {
   var search = SearchTable.new(threshold)
-  for ranks in sets { search.add(WordSet.of(ranks)) }
+  for keys in sets { search.add(KeySet.of(keys)) }
   search
 }
 
 // Compares every set with every earlier one, using none of the join's code.
-fn expect_exhaustive(threshold: Percent, sets: [List<Rank>]) {
+fn expect_exhaustive(threshold: Percent, sets: [List<SearchKey>]) {
   search = table_of(threshold, sets)
-  plain_sets = sets.map(ranks => Set.of(ranks))
+  plain_sets = sets.map(keys => Set.of(keys))
   for later, a in plain_sets {
     var expected = List<Match>()
     for earlier, b in plain_sets[..later] {
@@ -23,26 +23,27 @@ fn expect_exhaustive(threshold: Percent, sets: [List<Rank>]) {
   }
 }
 
-type FewRanks = Rank where it < 8
+type FewKeys = SearchKey where it < 8
 
 test "the pairs are those of an exhaustive comparison" (
   threshold: Percent,
-  sets: List<List<FewRanks>>,
+  sets: List<List<FewKeys>>,
 ) {
-  expect_exhaustive(threshold, sets.map(set => set.map(rank => Rank(rank))))
+  expect_exhaustive(threshold, sets.map(set => set.map(key => SearchKey(key))))
 }
 
 test "a search finds exactly the pairs of all the sets of five words, at every threshold" {
-  sets = List.filled_by(32, bits => [Rank(0), 1, 2, 3, 4].filter(rank => (bits >> rank) & 1 == 1))
+  sets =
+    List.filled_by(32, bits => [SearchKey(0), 1, 2, 3, 4].filter(key => (bits >> key) & 1 == 1))
   for threshold in 1..=100 { expect_exhaustive(threshold, sets) }
 }
 
 test "a search finds exactly the pairs of edited copies of a long letter" {
-  var rng = random.new(each(1, 2, 3)), sets = List<List<Rank>>()
+  var rng = random.new(each(1, 2, 3)), sets = List<List<SearchKey>>()
   for _ in 0..40 {
-    var letter = List.filled_by(60, at => Rank(at * 3))
+    var letter = List.filled_by(60, at => SearchKey(at * 3))
     for _ in 0..rng.below(12) { _ = letter.swap_remove(rng.below(letter.size)) }
-    for _ in 0..rng.below(12) { letter.push(Rank(rng.below(200))) }
+    for _ in 0..rng.below(12) { letter.push(SearchKey(rng.below(200))) }
     sets.push(letter)
   }
 

@@ -5,10 +5,11 @@ import ./response { ResponseNumber }
 // A threshold: how many of the words that either response uses have to be in both.
 pub type Percent = Int where 1 <= it <= 100
 
-// A word's place in the word order. The higher its rank, the rarer the word.
+// A word's place in the stored word order, which never changes during an index's life. A high rank
+// means that the word was rare or came late, and not that it's rare now.
 pub type Rank = u32
 
-// The words of one response, rarest first.
+// The words of one response as they're stored, highest rank first.
 pub type WordSet { pub readonly ranks: List<Rank> }
   where every at in 1..ranks.size { ranks[at - 1] > ranks[at] }
 
@@ -27,14 +28,15 @@ pub data Match { earlier: ResponseNumber, shared: u32 }
 
 pub Match is Bytes
 
-pub spec fn shared_words(a: [Rank], b: [Rank]) -> Int { b.count(rank => a.has(rank)) }
+// The words may be numbered in any way, so long as it's the same in both.
+pub spec fn shared_words(a: [u32], b: [u32]) -> Int { b.count(word => a.has(word)) }
 
 // The definition of a pair, for two sets of these sizes that have `shared` words in common.
 pub spec fn is_enough(threshold: Int, shared: Int, a_size: Int, b_size: Int) -> Bool {
   shared > 0 and 100 * shared >= threshold * (a_size + b_size - shared)
 }
 
-pub spec fn is_pair(threshold: Int, a: [Rank], b: [Rank]) -> Bool {
+pub spec fn is_pair(threshold: Int, a: [u32], b: [u32]) -> Bool {
   is_enough(threshold, shared_words(a, b), a.size, b.size)
 }
 

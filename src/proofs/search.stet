@@ -1,15 +1,15 @@
 // Why the prefixes and the filters can't lose a pair.
 part of search
 
-spec fn is_rarest_first(ranks: [Rank]) -> Bool {
-  every j in 0..ranks.size {
-    every i in 0..j { ranks[i] > ranks[j] }
+spec fn is_rarest_first(keys: [SearchKey]) -> Bool {
+  every j in 0..keys.size {
+    every i in 0..j { keys[i] > keys[j] }
   }
 }
 
 // If the words of b from j on all come after the first i of a, each one that's shared needs its own
 // place in the rest of a.
-proof fn shared_words_fit(a: [Rank], b: [Rank], i: Int, j: Int) {
+proof fn shared_words_fit(a: [SearchKey], b: [SearchKey], i: Int, j: Int) {
   require is_rarest_first(a), is_rarest_first(b), 0 <= i <= a.size, 0 <= j <= b.size
   require j == b.size or every k in 0..i { a[k] > b[j] }
   claim shared_words(a, b[j..]) <= a.size - i
@@ -25,19 +25,19 @@ proof fn shared_words_fit(a: [Rank], b: [Rank], i: Int, j: Int) {
 }
 
 // The rarest shared word is at i in a and at j in b, and the others all come after it.
-spec fn starts_overlap(a: [Rank], b: [Rank], i: Int, j: Int) -> Bool {
+spec fn starts_overlap(a: [SearchKey], b: [SearchKey], i: Int, j: Int) -> Bool {
   0 <= i < a.size
     and 0 <= j < b.size
     and a[i] == b[j]
     and shared_words(a, b) <= min(a.size - i, b.size - j)
 }
 
-spec fn overlap_start(a: [Rank], b: [Rank]) -> (Int, Int) {
-  j = b.find_where(rank => a.has(rank)) else return (0, 0)
+spec fn overlap_start(a: [SearchKey], b: [SearchKey]) -> (Int, Int) {
+  j = b.find_where(key => a.has(key)) else return (0, 0)
   (a.find(b[j]) else 0, j)
 }
 
-proof fn overlap_has_a_start(a: [Rank], b: [Rank]) {
+proof fn overlap_has_a_start(a: [SearchKey], b: [SearchKey]) {
   require is_rarest_first(a), is_rarest_first(b), shared_words(a, b) > 0
   claim starts_overlap(a, b, overlap_start(a, b).0, overlap_start(a, b).1)
 
@@ -46,7 +46,7 @@ proof fn overlap_has_a_start(a: [Rank], b: [Rank]) {
 }
 
 // The search meets the earlier response under the rarest word that the two share.
-spec fn is_reachable(search: SearchTable, own: [Rank], earlier: Int, position: Int) -> Bool {
+spec fn is_reachable(search: SearchTable, own: [SearchKey], earlier: Int, position: Int) -> Bool {
   0 <= position < own.size
     and 100 * (own.size - position) >= search.threshold * own.size
     and own[position] < search.postings.size
@@ -66,16 +66,16 @@ spec fn passes_filters(threshold: Int, size: Int, position: Int, other: Posting)
 }
 
 proof fn a_pair_is_reachable(search: SearchTable, response: Int, earlier: Int) {
-  require 0 <= earlier < response < search.sets.size
-  require is_pair(search.threshold, search.sets[response].ranks, search.sets[earlier].ranks)
+  require 0 <= earlier < response < search.key_sets.size
+  require is_pair(search.threshold, search.key_sets[response].keys, search.key_sets[earlier].keys)
   claim is_reachable(
     search,
-    search.sets[response].ranks,
+    search.key_sets[response].keys,
     earlier,
-    overlap_start(search.sets[response].ranks, search.sets[earlier].ranks).0,
+    overlap_start(search.key_sets[response].keys, search.key_sets[earlier].keys).0,
   )
 
-  a = search.sets[response].ranks
-  b = search.sets[earlier].ranks
+  a = search.key_sets[response].keys
+  b = search.key_sets[earlier].keys
   overlap_has_a_start(a, b)
 }
