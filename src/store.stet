@@ -43,6 +43,11 @@ pub DamagedIndex is Shown {
   fn text(self) -> LogLine { "{@file} is damaged or missing, so run `akin reindex`" }
 }
 
+// Every use of an index's logs goes through this, so that damage to them gets that remedy.
+fn using_index<T>(use_logs: fn() -> T fails log.Damaged | io.Error | error.Error) -> T {
+  use_logs() catch log.Damaged { file } { fail DamagedIndex { file } }
+}
+
 // The store as it was at one commit, with its responses and its index checked.
 pub type Snapshot {
   pub readonly manifest: Manifest,
@@ -67,12 +72,12 @@ fn latest_snapshot(folder: io.Folder) -> Snapshot {
 fn open_logs(folder: io.Folder, state: Manifest) -> Snapshot {
   // The responses come first, since a new index is no help if they're damaged too.
   responses_log = log.open(folder, responses_name, state.responses)
-  (words_log, pairs_log) = (
-    log.open(folder, words_name(state.index.generation), state.index.words),
-    log.open(folder, pairs_name(state.index.generation), state.index.pairs),
-  ) catch log.Damaged { file } {
-    fail DamagedIndex { file }
-  }
+  (words_log, pairs_log) = using_index(
+    () => (
+      log.open(folder, words_name(state.index.generation), state.index.words),
+      log.open(folder, pairs_name(state.index.generation), state.index.pairs),
+    )
+  )
 
   Snapshot { manifest: state, responses_log, words_log, pairs_log }
 }
@@ -148,12 +153,10 @@ pub fn Snapshot.indexed(self) -> Indexed {
   claim if succeeds { result.sets.size == @manifest.index.joined }
 
   var whole = Indexed { words: [], sets: [] }
-  @words_log.each((take batch: Indexed) => {
+  using_index(() => @words_log.each((take batch: Indexed) => {
     whole.words.append(take batch.words)
     whole.sets.append(take batch.sets)
-  }) catch log.Damaged { file } {
-    fail DamagedIndex { file }
-  }
+  }))
 
   check_total("joined", whole.sets.size, @manifest.index.joined)
   check_total("words", whole.words.size, @manifest.index.word_count)
@@ -195,10 +198,7 @@ pub fn Snapshot.next_pairs(self, edit cursor: PairCursor) -> PairBatch? {
     }
   }
 
-  record = @pairs_log.next<List<List<Match>>>(edit cursor.at) catch log.Damaged { file } {
-    fail DamagedIndex { file }
-  }
-
+  record = using_index(() => @pairs_log.next<List<List<Match>>>(edit cursor.at))
   matches = record else {
     check_total("joined", cursor.responses, @manifest.index.joined)
     check_total("pairs", cursor.pairs, @manifest.index.pair_count)
@@ -327,12 +327,12 @@ pub fn Writer.commit_batch(edit self, batch: Indexed, matches: List<List<Match>>
     prepare_change(@folder, @manifest, [words_name(was.generation), pairs_name(was.generation)])
   }
 
-  (words, pairs) = (
-    log.append(@folder, words_name(was.generation), was.words, batch),
-    log.append(@folder, pairs_name(was.generation), was.pairs, matches),
-  ) catch log.Damaged { file } {
-    fail DamagedIndex { file }
-  }
+  (words, pairs) = using_index(
+    () => (
+      log.append(@folder, words_name(was.generation), was.words, batch),
+      log.append(@folder, pairs_name(was.generation), was.pairs, matches),
+    )
+  )
 
   next = IndexState {
     ..was,
