@@ -15,9 +15,9 @@ import ./store { Indexed, Snapshot, Writer }
 pub type Count = Int where it >= 1
 
 // Starts where the last run stopped, and commits each batch before it begins the next.
-pub fn run(edit writer: Writer, batch_size: Count, max_batches: Count?) {
+pub fn run(edit writer: Writer, at_start: Snapshot, batch_size: Count, max_batches: Count?) {
   // It reads the store as it was when the writer opened it.
-  require writer.manifest == writer.at_start.manifest
+  require writer.manifest == at_start.manifest
   proved require writer.added_words.size == 0 and writer.added_sets.size == 0
 
   // It succeeds only on an index that has each response's words.
@@ -63,8 +63,8 @@ pub fn run(edit writer: Writer, batch_size: Count, max_batches: Count?) {
   claim if succeeds { writer.manifest.index.joined == target }
 
   start = writer.manifest.index
-  responses = writer.at_start.responses()
-  stored = writer.at_start.indexed()
+  responses = at_start.responses()
+  stored = at_start.indexed()
   var order = recheck.index(responses, stored)
   if writer.manifest.waiting() == 0 { return }
 

@@ -17,11 +17,14 @@ fn receive(texts: [Text]) {
 }
 
 fn join(batch_size: Count = 500, max_batches: Count? = none) {
-  var writer = store.open_to_write("s")
-  run(edit writer, batch_size, max_batches)
+  var (writer, at_start) = store.open_to_write_with_index("s")
+  run(edit writer, at_start, batch_size, max_batches)
 }
 
-fn reindex() { _ = store.replace_index("s", 80) }
+fn reindex() {
+  var writer = store.open_to_write("s")
+  writer.replace_index(80)
+}
 
 fn stored_order() -> List<Text> { store.open("s").indexed().words }
 

@@ -49,20 +49,24 @@ claim never uses files except [
   file_details.metadata_of,
 ]
 
-claim never uses log.append except [store.change_letters, Writer.add_responses, Writer.commit_batch]
+claim never uses log.append except [
+  Writer.add_responses,
+  Writer.change_letters,
+  Writer.commit_batch,
+]
 
 claim never uses manifest.save except [
-  store.change_letters,
   store.create,
-  store.replace_index,
   Writer.add_responses,
+  Writer.change_letters,
   Writer.commit_batch,
+  Writer.replace_index,
 ]
 
 claim never uses Writer.add_responses except [add]
 claim never uses Writer.commit_batch except [joining.run]
-claim never uses store.change_letters except [change_letters]
-claim never uses store.replace_index except [reindex]
+claim never uses Writer.change_letters except [add_letter, remove_letter]
+claim never uses Writer.replace_index except [reindex]
 
 // Finds the responses to a consultation that are nearly identical.
 type Command =
@@ -155,8 +159,8 @@ fn add(folder: Path, file: Path?, options: AddOptions) {
   offered = intake.parse(contents, options.id_column, options.text_column)
   row_count = offered.size
 
-  var writer = store.open_to_write(folder)
-  fresh = intake.only_new(writer.at_start.responses(), offered)
+  var (writer, at_start) = store.open_to_write_with_index(folder)
+  fresh = intake.only_new(at_start.responses(), offered)
   writer.add_responses(fresh)
   Console.print(
     "{fresh.size} added, {row_count - fresh.size} already stored, {writer.manifest.received} in all"
@@ -164,8 +168,8 @@ fn add(folder: Path, file: Path?, options: AddOptions) {
 }
 
 fn join(folder: Path, options: JoinOptions) {
-  var writer = store.open_to_write(folder)
-  joining.run(edit writer, options.batch_size, options.max_batches)
+  var (writer, at_start) = store.open_to_write_with_index(folder)
+  joining.run(edit writer, at_start, options.batch_size, options.max_batches)
   print_progress(writer.manifest)
 }
 
@@ -179,11 +183,14 @@ fn list_responses(folder: Path, options: ResponsesOptions) {
 }
 
 fn add_letter(folder: Path, name: Str, file: Path?) {
-  change_letters(folder, letters.addition(name, io.reader_or_stdin(file).read_all()))
+  commit_and_count(folder, letters.addition(name, io.reader_or_stdin(file).read_all()))
 }
 
-fn change_letters(folder: Path, change: letters.Change) {
-  Console.print(store.change_letters(folder, change).with_noun("letter", "letters"))
+fn remove_letter(folder: Path, name: Str) { commit_and_count(folder, letters.removal(name)) }
+
+fn commit_and_count(folder: Path, change: letters.Change) {
+  var writer = store.open_to_write(folder)
+  Console.print(writer.change_letters(change).with_noun("letter", "letters"))
 }
 
 fn list_campaigns(folder: Path, options: ShareOptions) {
@@ -197,7 +204,9 @@ fn list_passages(folder: Path, options: ShareOptions) {
 }
 
 fn reindex(folder: Path, options: ReindexOptions) {
-  print_progress(store.replace_index(folder, options.threshold))
+  var writer = store.open_to_write(folder)
+  writer.replace_index(options.threshold)
+  print_progress(writer.manifest)
 }
 
 fn print_progress(state: Manifest) {
@@ -209,11 +218,9 @@ fn run(command: Command) {
   // A command looks its store up just once.
   claim store.create.calls.size
       + store.open.calls.size
-      + store.open_to_write.calls.size
+      + store.start_change.calls.size
       + store.responses_in.calls.size
       + store.responses_and_letters_in.calls.size
-      + store.change_letters.calls.size
-      + store.replace_index.calls.size
     <= 1
 
   // Nothing that happens to the index can lock the responses in.
@@ -228,6 +235,10 @@ fn run(command: Command) {
     }
   }
 
+  // Even those commands change nothing unless the manifest and the responses are sound.
+  claim before Writer.replace_index(writer, _) { writer.has_checked_its_store() }
+  claim before Writer.change_letters(writer, _) { writer.has_checked_its_store() }
+
   match command {
     :init(folder, options) => store.create(folder.path(), options.threshold)
     :add(folder, file, options) => add(folder.path(), file.path(), options)
@@ -239,7 +250,7 @@ fn run(command: Command) {
     }
     :responses(folder, options) => list_responses(folder.path(), options)
     :add_letter(folder, name, file) => add_letter(folder.path(), name, file.path())
-    :remove_letter(folder, name) => change_letters(folder.path(), letters.removal(name))
+    :remove_letter(folder, name) => remove_letter(folder.path(), name)
     :campaigns(folder, options) => list_campaigns(folder.path(), options)
     :passages(folder, options) => list_passages(folder.path(), options)
     :reindex(folder, options) => reindex(folder.path(), options)

@@ -87,7 +87,10 @@ pub fn files_in(folder: Path) -> Map<Text, List<u8>> {
 
 // Stores a letter as an earlier release did, even if it has a NUL.
 pub fn store_unchecked(name: Str, letter: Str) {
-  _ = scenarios.main_host().run_function(() => store.change_letters("s", :put(name, letter)))
+  _ = scenarios.main_host().run_function(() => {
+    var writer = store.open_to_write("s")
+    writer.change_letters(:put(name, letter))
+  })
 }
 
 pub fn quoted(cell: Str) -> Text { "\"" + cell.replace("\"", "\"\"") + "\"" }

@@ -56,12 +56,12 @@ pub type Snapshot {
   pairs_log: log.Reader,
 }
 
-pub fn open(path: Path) -> Snapshot { latest_snapshot(folder_to_read(path)) }
-
-fn latest_snapshot(folder: io.Folder) -> Snapshot {
+pub fn open(path: Path) -> Snapshot {
+  folder = folder_to_read(path)
   loop {
     state = load_manifest(folder)
-    return open_logs(folder, state) catch DamagedIndex(damage) {
+    responses_log = open_responses(folder, state)
+    return open_index(folder, state, responses_log) catch DamagedIndex(damage) {
       // A new index may have replaced this one, and removed its files, since the manifest was read.
       if load_manifest(folder).index.generation == state.index.generation { fail damage }
       continue
@@ -69,9 +69,12 @@ fn latest_snapshot(folder: io.Folder) -> Snapshot {
   }
 }
 
-fn open_logs(folder: io.Folder, state: Manifest) -> Snapshot {
-  // The responses come first, since a new index is no help if they're damaged too.
-  responses_log = log.open(folder, responses_name, state.responses)
+fn open_responses(folder: io.Folder, state: Manifest) -> log.Reader {
+  log.open(folder, responses_name, state.responses)
+}
+
+// The responses come first, since a new index is no help if they're damaged too.
+fn open_index(folder: io.Folder, state: Manifest, take responses_log: log.Reader) -> Snapshot {
   (words_log, pairs_log) = using_index(
     () => (
       log.open(folder, words_name(state.index.generation), state.index.words),
@@ -120,7 +123,7 @@ pub fn Snapshot.responses(self) -> List<Response> {
 pub fn responses_in(path: Path) -> List<Response> {
   folder = folder_to_read(path)
   state = load_manifest(folder)
-  read_responses(log.open(folder, responses_name, state.responses), state)
+  read_responses(open_responses(folder, state), state)
 }
 
 fn read_responses(responses_log: log.Reader, state: Manifest) -> List<Response> {
@@ -138,7 +141,7 @@ pub fn responses_and_letters_in(path: Path) -> (List<Response>, Letters) {
 
   folder = folder_to_read(path)
   state = load_manifest(folder)
-  responses = read_responses(log.open(folder, responses_name, state.responses), state)
+  responses = read_responses(open_responses(folder, state), state)
   (responses, read_letters(folder, state))
 }
 
@@ -216,40 +219,67 @@ pub fn Snapshot.each_pair<E>(self, visit: fn(Size, Match) fails E) {
   while @next_pairs(edit cursor) is some(batch) { batch.each_pair(visit) }
 }
 
-// The right to change a store, which lasts until it's dropped.
+// The right to change a store, which lasts until it's dropped. Each change is a method, which
+// calls `refuse_links_and_clear_up`, appends to its logs, and then calls `commit`.
 pub type Writer {
   folder: io.Folder,
   lock: io.Lock,
-  pub readonly at_start: Snapshot,
   pub readonly manifest: Manifest,
+  has_committed: Bool = false,
 
-  // What its batches have committed since `at_start`.
+  // What its batches have committed.
   pub readonly added_words: ProofOnly<List<Text>> = proof_only([]),
   pub readonly added_sets: ProofOnly<List<WordSet>> = proof_only([]),
 }
-  // Joining leaves the responses, and their total, as they were.
+  // Joining, reindexing or changing a letter leaves the responses, and their total, as they were.
   claim every method except [add_responses, commit] { has_same_responses(@manifest, old @manifest) }
 
 spec fn has_same_responses(a: Manifest, b: Manifest) -> Bool {
   a.received == b.received and a.responses == b.responses
 }
 
-// Waits for any other writer to finish.
-pub fn open_to_write(path: Path) -> Writer {
+// Every change starts here. It waits for any other writer to finish, and checks the manifest and
+// the responses, whose log it returns too.
+fn start_change(path: Path) -> (Writer, log.Reader) {
+  claim if succeeds {
+    result.0.has_checked_its_store() and io.Folder.sync returned _
+  }
+
   folder = folder_to_edit(path)
   lock = folder.lock()
-  at_start = latest_snapshot(folder)
-  folder.sync()  // Even a writer that changes nothing relies on the last one's manifest.
-  Writer { folder, lock, manifest: at_start.manifest, at_start }
+  state = load_manifest(folder)
+  responses_log = open_responses(folder, state)
+
+  // The last writer may have been killed before its manifest was durable. Even a command that
+  // changes nothing relies on that manifest.
+  folder.sync()
+  (Writer { folder, lock, manifest: state }, responses_log)
 }
 
-// Takes all the logs that a command will write into, so that one that's refused changes nothing.
-fn prepare_change(folder: io.Folder, state: Manifest, logs: [Text]) {
-  for name in logs { log.check_unshared(folder, name) }
+// Starts a change that a damaged index mustn't stop.
+pub fn open_to_write(path: Path) -> Writer { start_change(path).0 }
 
-  // The last writer may have been killed before its manifest was durable, and this relies on it.
-  folder.sync()
-  remove_previous_index(folder, state.index)
+// Starts a change that needs a sound index, and returns the store as it is beforehand.
+pub fn open_to_write_with_index(path: Path) -> (Writer, Snapshot) {
+  claim if succeeds { result.0.manifest == result.1.manifest }
+
+  (writer, responses_log) = start_change(path)
+  at_start = open_index(writer.folder, writer.manifest, responses_log)
+  (writer, at_start)
+}
+
+// Its manifest is the last one that was loaded from its folder, whose responses have been checked.
+pub spec fn Writer.has_checked_its_store(self) -> Bool {
+  last manifest.load(@folder) returned loaded
+    and loaded == @manifest
+    and log.open(@folder, responses_name, loaded.responses) returned _
+}
+
+// Fails if any of the logs that a command will write into has another hard link. If none has, it
+// removes what a killed `reindex` may have left, so a command that's refused changes nothing.
+fn Writer.refuse_links_and_clear_up(self, logs: [Text]) {
+  for name in logs { log.check_unshared(@folder, name) }
+  remove_previous_index(@folder, @manifest.index)
 }
 
 // Stores all of these responses or none.
@@ -279,7 +309,7 @@ pub fn Writer.add_responses(edit self, added: List<Response>) {
   claim @manifest.received == was.received + if succeeds { added.size } else { 0 }
 
   if added.is_empty() { return }
-  prepare_change(@folder, @manifest, [responses_name])
+  @refuse_links_and_clear_up([responses_name])
   responses = log.append(@folder, responses_name, @manifest.responses, added)
   @commit(Manifest { ..@manifest, responses, received: @manifest.received + added.size })
 }
@@ -322,9 +352,8 @@ pub fn Writer.commit_batch(edit self, batch: Indexed, matches: List<List<Match>>
   }
 
   was = @manifest.index
-  is_first_batch = @manifest == @at_start.manifest
-  if is_first_batch {
-    prepare_change(@folder, @manifest, [words_name(was.generation), pairs_name(was.generation)])
+  if not @has_committed {
+    @refuse_links_and_clear_up([words_name(was.generation), pairs_name(was.generation)])
   }
 
   (words, pairs) = using_index(
@@ -349,63 +378,55 @@ pub fn Writer.commit_batch(edit self, batch: Indexed, matches: List<List<Match>>
 }
 
 // Returns how many letters there now are. It never reads the index, which may be damaged.
-pub fn change_letters(path: Path, change: Change) -> Size {
+pub fn Writer.change_letters(edit self, change: Change) -> Size {
   // Nothing is committed but this change, after the others. The responses, their total and the
   // index stay as they were.
+  spec was = old @manifest
   claim before manifest.save(folder, saved) {
-    last manifest.load(folder) returned was
+    folder == old @folder
       and saved == Manifest { ..was, letters: saved.letters }
       and any log.append<Change>(_, _, _, record) returned extent {
         record == change and extent == saved.letters
       }
   }
 
-  // It writes only to the letters' log, and only once the store and the change have been checked.
+  // It writes only to the letters' log, and only once that and the change have been checked.
   claim before log.append(folder, name, from, _) {
-    last manifest.load(folder) returned was
+    folder == old @folder
       and name == letters_name
       and from == was.letters
-      and has_checked_responses(folder, was)
       and log.open(folder, letters_name, was.letters) returned _
       and last letters.apply(_, change) returned _
   }
 
   claim before io.Folder.remove(folder, name, _) {
-    last manifest.load(folder) returned was and is_index_log(name, was.index.generation - 1)
+    folder == old @folder and is_index_log(name, was.index.generation - 1)
   }
 
   // It succeeds only once the change is committed.
   claim if succeeds { manifest.save returned _ }
 
-  folder = folder_to_edit(path)
-  _lock = folder.lock()
-  state = load_manifest(folder)
-  _ = log.open(folder, responses_name, state.responses)
-  var stored = read_letters(folder, state)
+  var stored = read_letters(@folder, @manifest)
   letters.apply(edit stored, change)
-  prepare_change(folder, state, [letters_name])
+  @refuse_links_and_clear_up([letters_name])
 
-  extent = log.append(folder, letters_name, state.letters, change)
-  manifest.save(folder, Manifest { ..state, letters: extent })
+  extent = log.append(@folder, letters_name, @manifest.letters, change)
+  @commit(Manifest { ..@manifest, letters: extent })
   stored.size
 }
 
 // Ends the index's life, and starts an empty one. It's the only way to a new order or threshold.
 // It never reads the old index, so it also repairs one that's damaged.
-pub fn replace_index(path: Path, threshold: Percent?) -> Manifest {
-  // It changes nothing unless the responses are sound, and leaves them and the letters as they
-  // were.
+pub fn Writer.replace_index(edit self, threshold: Percent?) {
+  // It leaves the responses and the letters as they were.
+  spec was = old @manifest
   claim before manifest.save(folder, saved) {
-    last manifest.load(folder) returned was
-      and has_checked_responses(folder, was)
-      and has_same_responses(saved, was)
-      and saved.letters == was.letters
+    folder == old @folder and has_same_responses(saved, was) and saved.letters == was.letters
   }
 
   // Nothing that was found under the old order or threshold is carried over.
   claim before manifest.save(_, saved) {
-    last manifest.load returned was
-      and saved.index.threshold == (threshold else was.index.threshold)
+    saved.index.threshold == (threshold else was.index.threshold)
       and saved.index.generation > was.index.generation
       and saved.index.joined == 0
       and saved.index.words.size == 0
@@ -414,38 +435,25 @@ pub fn replace_index(path: Path, threshold: Percent?) -> Manifest {
 
   // Only an old index's files are removed, and only once nothing counts on them.
   claim before io.Folder.remove(folder, name, _) {
-    last manifest.load(folder) returned was
-      and has_checked_responses(folder, was)
+    folder == old @folder
       and (is_index_log(name, was.index.generation - 1)
         or (is_index_log(name, was.index.generation) and manifest.save returned _))
   }
 
-  folder = folder_to_edit(path)
-  _lock = folder.lock()
-  state = load_manifest(folder)
-  _ = log.open(folder, responses_name, state.responses)
-  prepare_change(folder, state, [])
-
+  @refuse_links_and_clear_up([])
   empty = IndexState {
-    generation: state.index.generation + 1,
-    threshold: threshold else state.index.threshold,
+    generation: @manifest.index.generation + 1,
+    threshold: threshold else @manifest.index.threshold,
   }
 
-  next = Manifest { ..state, index: empty }
-  manifest.save(folder, next)
-  remove_previous_index(folder, empty)
-  next
-}
-
-spec fn has_checked_responses(folder: io.Folder, state: Manifest) -> Bool {
-  log.open(folder, responses_name, state.responses) returned _
+  @commit(Manifest { ..@manifest, index: empty })
+  remove_previous_index(@folder, empty)
 }
 
 spec fn is_index_log(name: Str, generation: Int) -> Bool {
   name == words_name(generation) or name == pairs_name(generation)
 }
 
-// Every change starts with this too, in case the one that replaced the index was killed.
 fn remove_previous_index(folder: io.Folder, current: IndexState) {
   if current.generation == 1 { return }
   folder.remove(words_name(current.generation - 1))

@@ -9,8 +9,8 @@ with Fs, Disk, FileInfo, FileControl = FakeDisk.new()
 fn joined_store() -> Manifest {
   create("s", 80)
   receive([("ann", "no road"), ("bob", "yes please"), ("cat", "No road!")])
-  var writer = open_to_write("s")
-  joining.run(edit writer, 2, none)
+  var (writer, at_start) = open_to_write_with_index("s")
+  joining.run(edit writer, at_start, 2, none)
   writer.manifest
 }
 
@@ -20,8 +20,8 @@ fn receive(rows: [(Str, Str)]) {
 }
 
 fn join_one() {
-  var writer = open_to_write("s")
-  joining.run(edit writer, 1, 1)
+  var (writer, at_start) = open_to_write_with_index("s")
+  joining.run(edit writer, at_start, 1, 1)
 }
 
 fn refusal<E: Shown>(read: fn(Snapshot) fails E) -> Text {
@@ -69,14 +69,14 @@ test "a join leaves alone a store that takes its store's name" {
   create("first", 80)
   file_details.make_symlink("first", "s")
   receive([("ann", "no road"), ("bob", "No road!")])
-  var writer = open_to_write("s")
+  var (writer, at_start) = open_to_write_with_index("s")
 
   io.remove("s")
   create("second", 80)
   file_details.make_symlink("second", "s")
   receive([("cat", "yes please")])
 
-  joining.run(edit writer, 1, none)
+  joining.run(edit writer, at_start, 1, none)
   expect open("second").responses() == [Response { id: "cat", text: "yes please" }]
   expect open("first").manifest.index.pair_count == 1
 }
@@ -88,9 +88,9 @@ test "a join stops if a backup is copied over its store" {
   backup = io.list_names("s").map(name => (copy name, io.read("s/{name}")))
   join_one()
 
-  var writer = open_to_write("s")
+  var (writer, at_start) = open_to_write_with_index("s")
   for (name, contents) in backup { io.save("s/{name}", contents) }
-  expect joining.run(edit writer, 1, none) fails DamagedIndex { .. }
+  expect joining.run(edit writer, at_start, 1, none) fails DamagedIndex { .. }
   expect open("s").manifest.index.joined == 1
 }
 
