@@ -1,11 +1,9 @@
-import ./order { Usage, WordOrder }
+import ./order { index_of }
 
 fn listed(texts: [Str], groups: [List<Size>]) -> List<Text> {
-  var order = WordOrder.new()
-  for word in order.unranked_words(Usage.of(texts)) { order.add(word) }
-  sets = texts.map(text => order.word_set(text) else panic("every word was ranked"))
-  by_response(order.words, sets, groups)
-    .map(ranks => ranks.map(rank => order.words[rank][..]).join(" "))
+  stored = index_of(texts)
+  by_response(stored.words, stored.sets, groups)
+    .map(ranks => ranks.map(rank => stored.words[rank][..]).join(" "))
 }
 
 test "in a campaign, the distinctive words are what a writer added" {

@@ -3,11 +3,11 @@
 import sim
 import system { FakeDisk }
 import ./model { Model }
-import ./response { Response }
 
 with Fs, Disk, FileInfo, FileControl = FakeDisk.new()
 
-fn receive(texts: [Text]) {
+// Response number n has the id rn.
+pub fn receive(texts: [Text]) {
   var writer = store.open_to_write("s")
   first = writer.manifest.received
   writer.add_responses(List.filled_by(texts.size, at => Response {
@@ -16,7 +16,7 @@ fn receive(texts: [Text]) {
   }))
 }
 
-fn join(batch_size: Count = 500, max_batches: Count? = none) {
+pub fn join(batch_size: Count = 500, max_batches: Count? = none) {
   var (writer, at_start) = store.open_to_write_with_index("s")
   run(edit writer, at_start, batch_size, max_batches)
 }

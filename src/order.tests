@@ -1,5 +1,15 @@
+import ./store { Indexed }
+
 fn WordOrder.learn(edit self, texts: [Str]) {
   for word in @unranked_words(Usage.of(texts)) { @add(word) }
+}
+
+// Returns what a first join of these texts would store.
+pub fn index_of(texts: [Str]) -> Indexed {
+  var order = WordOrder.new()
+  order.learn(texts)
+  sets = texts.map(text => order.word_set(text) else panic("every word was ranked"))
+  Indexed { words: order.words, sets }
 }
 
 test "words are ranked by how many responses use them, and then in code-point order" {

@@ -1,4 +1,4 @@
-import ./order { Usage }
+import ./order { index_of }
 
 // With so few words, two lists of them are often the same set.
 type Word = bus | fare | late
@@ -7,20 +7,14 @@ fn as_responses(texts: [List<Word>]) -> List<Response> {
   texts.map(words => Response { id: "r", text: words.map(word => "{word.name}").join(" ") })
 }
 
-fn index_of(responses: [Response]) -> Indexed {
-  var order = WordOrder.new()
-  order.add_all(order.unranked_words(Usage.of(responses.map(response => response.text[..]))))
-  sets = responses.map(response => order.word_set(response.text) else panic("they were ranked"))
-  Indexed { words: order.words, sets }
-}
-
 test "an index is refused just when a response's words have changed" (
   texts: List<List<Word>>,
   position: u8,
   changed: List<Word>,
   waiting: List<List<Word>>,
 ) {
-  stored = index_of(as_responses(texts))
+  joined = as_responses(texts)
+  stored = index_of(joined.map(response => response.text[..]))
   expect index(as_responses(texts + waiting), stored).words == stored.words
   if texts.is_empty() { return }
 

@@ -1,6 +1,6 @@
 import file_details
 import system { FakeDisk }
-import ./joining
+import ./joining { join, receive }
 import ./reports
 
 with Fs, Disk, FileInfo, FileControl = FakeDisk.new()
@@ -8,20 +8,9 @@ with Fs, Disk, FileInfo, FileControl = FakeDisk.new()
 // Makes a store with three responses, four words and one pair.
 fn joined_store() -> Manifest {
   create("s", 80)
-  receive([("ann", "no road"), ("bob", "yes please"), ("cat", "No road!")])
-  var (writer, at_start) = open_to_write_with_index("s")
-  joining.run(edit writer, at_start, 2, none)
-  writer.manifest
-}
-
-fn receive(rows: [(Str, Str)]) {
-  var writer = open_to_write("s")
-  writer.add_responses(rows.map(((id, text)) => Response { id, text }))
-}
-
-fn join_one() {
-  var (writer, at_start) = open_to_write_with_index("s")
-  joining.run(edit writer, at_start, 1, 1)
+  receive(["no road", "yes please", "No road!"])
+  join(batch_size: 2)
+  open("s").manifest
 }
 
 fn refusal<E: Shown>(read: fn(Snapshot) fails E) -> Text {
@@ -68,25 +57,25 @@ test "a report refuses the wrong number of pairs, whatever threshold it tries" {
 test "a join leaves alone a store that takes its store's name" {
   create("first", 80)
   file_details.make_symlink("first", "s")
-  receive([("ann", "no road"), ("bob", "No road!")])
+  receive(["no road", "No road!"])
   var (writer, at_start) = open_to_write_with_index("s")
 
   io.remove("s")
   create("second", 80)
   file_details.make_symlink("second", "s")
-  receive([("cat", "yes please")])
+  receive(["yes please"])
 
   joining.run(edit writer, at_start, 1, none)
-  expect open("second").responses() == [Response { id: "cat", text: "yes please" }]
+  expect open("second").responses() == [Response { id: "r0", text: "yes please" }]
   expect open("first").manifest.index.pair_count == 1
 }
 
 test "a join stops if a backup is copied over its store" {
   create("s", 80)
-  receive([("ann", "no road"), ("bob", "yes please"), ("cat", "No road!")])
-  join_one()
+  receive(["no road", "yes please", "No road!"])
+  join(batch_size: 1, max_batches: 1)
   backup = io.list_names("s").map(name => (copy name, io.read("s/{name}")))
-  join_one()
+  join(batch_size: 1, max_batches: 1)
 
   var (writer, at_start) = open_to_write_with_index("s")
   for (name, contents) in backup { io.save("s/{name}", contents) }
