@@ -4,26 +4,24 @@ import collections
 import csv
 import io
 import itertools
-import os
 import random
 import re
-import subprocess
 
-PROGRAM = os.environ["PROGRAM"]
+from helpers import Vocabulary, report, run
+
 TOTAL = 100_000
 LETTERS = 50
 CHECKED = 50  # Every 50th response is compared with every letter.
 
 rng = random.Random(1)
-VOCABULARY = [f"w{n}" for n in range(8000)]
-WEIGHTS = list(itertools.accumulate(1 / (n + 1) for n in range(len(VOCABULARY))))
+VOCABULARY = Vocabulary.numbered(8000)
 ENDINGS = [". ", ".\n\n", "! ", '?" ', ".)\u00a0", "。", ", ", "\n"]
 ANSWERS = ["☑ ", "☐ ", "🙂 ", "+5% ", "-5% ", "−5% ", "5% ", "–£5 "]
 
 
 def write_sentences(count):
     return [
-        " ".join(rng.choices(VOCABULARY, cum_weights=WEIGHTS, k=rng.randrange(1, 25)))
+        " ".join(VOCABULARY.draw(rng, rng.randrange(1, 25)))
         + rng.choice(ENDINGS)
         for _ in range(count)
     ]
@@ -77,16 +75,6 @@ def expected_row(number):
     runs = itertools.groupby(sentences(text), lambda each: words_and_signs(each) not in wording)
     own = " [...] ".join("".join(run).strip() for is_own, run in runs if is_own)
     return [str(number), name, percent, str(len(words(own))), for_spreadsheet(own)]
-
-
-def run(*arguments, stdin=None):
-    return subprocess.run(
-        [PROGRAM, *arguments], input=stdin, stdout=subprocess.PIPE, encoding="utf-8", check=True
-    ).stdout
-
-
-def report(command):
-    return list(csv.reader(io.StringIO(run(command, "store"))))[1:]
 
 
 # Half of the letters are versions of the others, so a response often carries several.

@@ -1,40 +1,32 @@
 #!/usr/bin/env python3
 """Runs the built program on a whole consultation, killing its join as it goes."""
-import csv
-import io
-import itertools
-import os
 import random
 import subprocess
 import time
 
-PROGRAM = os.environ["PROGRAM"]
+from helpers import PROGRAM, Vocabulary, report, run
+
 CAMPAIGNS = [1000, 300, 40]  # how many copies of each letter there are
 TOTAL = 6000
 THRESHOLD = 80
 TRIED = [25, 75, 80, 90]  # the thresholds that the reports try
 
 rng = random.Random(1)
-VOCABULARY = [f"w{n}" for n in range(8000)]
-WEIGHTS = list(itertools.accumulate(1 / (n + 1) for n in range(len(VOCABULARY))))
-
-
-def write_words(count):
-    return rng.choices(VOCABULARY, cum_weights=WEIGHTS, k=count)
+VOCABULARY = Vocabulary.numbered(8000)
 
 
 def edited(letter):
     """Makes enough edits that many pairs fall just either side of the threshold."""
     kept = rng.sample(letter, len(letter) - rng.randrange(25))
-    return kept + write_words(rng.randrange(25))
+    return kept + VOCABULARY.draw(rng, rng.randrange(25))
 
 
 def make_responses():
     responses = []
     for copies in CAMPAIGNS:
-        letter = write_words(250)
+        letter = VOCABULARY.draw(rng, 250)
         responses += [edited(letter) for _ in range(copies)]
-    responses += [write_words(rng.randrange(300)) for _ in range(TOTAL - len(responses))]
+    responses += [VOCABULARY.draw(rng, rng.randrange(300)) for _ in range(TOTAL - len(responses))]
     rng.shuffle(responses)
     return responses
 
@@ -66,16 +58,6 @@ def connected_groups(pairs):
     for number, group in enumerate(sorted(groups, key=len, reverse=True), start=1):
         for member in group:
             yield [str(n) for n in (number, len(group), member)]
-
-
-def run(*arguments, stdin=None):
-    return subprocess.run(
-        [PROGRAM, *arguments], input=stdin, stdout=subprocess.PIPE, text=True, check=True
-    ).stdout
-
-
-def report(command, *options):
-    return list(csv.reader(io.StringIO(run(command, "store", *options))))[1:]
 
 
 def add(responses, numbers):

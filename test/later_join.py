@@ -1,34 +1,23 @@
 #!/usr/bin/env python3
 """Checks that a later join costs about what `reindex` and `join` would, whatever its words."""
 import itertools
-import os
 import random
 import resource
-import subprocess
 
-PROGRAM = os.environ["PROGRAM"]
+from helpers import Vocabulary, run
+
 EARLY = 2000
 LATE = 30_000
 
 rng = random.Random(1)
-VOCABULARY = [f"w{n}" for n in range(20_000)]
-WEIGHTS = list(itertools.accumulate(1 / (n + 1) for n in range(len(VOCABULARY))))
+VOCABULARY = Vocabulary.numbered(20_000)
+WORDS = VOCABULARY.words
 FOOTER = " Submitted via HaveYourSay. Unsubscribe: www.haveyoursay.example/optout"
 ids = itertools.count()
 
 
 def write(count, vocabulary=VOCABULARY, footer=""):
-    """The vocabulary starts with its commonest words."""
-    return [
-        " ".join(rng.choices(vocabulary, cum_weights=WEIGHTS, k=rng.randint(40, 80))) + footer
-        for _ in range(count)
-    ]
-
-
-def run(*arguments, stdin=None):
-    return subprocess.run(
-        [PROGRAM, *arguments], input=stdin, stdout=subprocess.PIPE, text=True, check=True
-    ).stdout
+    return [" ".join(vocabulary.draw(rng, rng.randint(40, 80))) + footer for _ in range(count)]
 
 
 def add(store, texts):
@@ -46,7 +35,7 @@ def check(store, lots):
     """Adds and joins each lot in turn, and times the last join, which is stopped and resumed."""
     run("init", store)
     for lot in lots:
-        edited_copies = [f"{text} {rng.choice(VOCABULARY)}" for text in lots[0][:50] + lot[-50:]]
+        edited_copies = [f"{text} {rng.choice(WORDS)}" for text in lots[0][:50] + lot[-50:]]
         add(store, lot + edited_copies)
         later = cost("join", store, "--max-batches", "1") + cost("join", store)
     pairs = run("pairs", store)
@@ -66,7 +55,7 @@ check("footer in ten lots", [early] + [late[lot::10] for lot in range(10)])
 
 # Any number of words can become common, wherever they were in the order.
 for count in 1, 30:
-    footer = "".join(f" {word}" for word in rng.sample(VOCABULARY[10_000:], count))
+    footer = "".join(f" {word}" for word in rng.sample(WORDS[10_000:], count))
     check(f"footer of {count} rare words", [early, write(LATE, footer=footer)])
-check("reversed", [early, write(LATE, VOCABULARY[::-1])])
-check("shuffled", [write(LATE // 3, rng.sample(VOCABULARY, len(VOCABULARY))) for _ in range(3)])
+check("reversed", [early, write(LATE, Vocabulary(WORDS[::-1]))])
+check("shuffled", [write(LATE // 3, Vocabulary(rng.sample(WORDS, len(WORDS)))) for _ in range(3)])
