@@ -98,16 +98,18 @@ pub fn print_pairs(snapshot: Snapshot, tried: Percent?) {
   (responses, indexed) = read_finished_join(snapshot)
   sizes = indexed.sets.map(set => set.ranks.size)
   print_table(["earlier", "later", "shared", "combined", "percent"], print_row => {
+    // There may be many millions of rows, so their cells are used again.
+    var row = List.filled(5, Text(""))
     pairing.each_pair(snapshot, indexed.sets, tried, (later, found) => {
       shared = Int(found.shared)
       combined = sizes[found.earlier] + sizes[later] - shared
-      print_row([
-        responses[found.earlier].id,
-        responses[later].id,
-        "{shared}",
-        "{combined}",
-        "{100 * shared / combined}",
-      ])
+      for edit cell in row { cell.clear() }
+      row[0].add(responses[found.earlier].id)
+      row[1].add(responses[later].id)
+      row[2].add_int(shared)
+      row[3].add_int(combined)
+      row[4].add_int(100 * shared / combined)
+      print_row(row)
     })
   })
 }
