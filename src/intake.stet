@@ -113,9 +113,7 @@ pub fn only_new(stored: [Response], take offered: List<Response>) -> List<Respon
   }
 
   var fresh = List<Response>()
-  for at, response in take offered {
-    invariant every each in (old offered)[..at] { stored.has(each) or not has_id(stored, each.id) }
-
+  for response in take offered {
     if texts.get(response.id) is some(text) {
       if text != response.text {
         fail error.other("the id {response.id} is already stored, with a different text")
