@@ -21,7 +21,7 @@ pub fn join(batch_size: Count = 500, max_batches: Count? = none) {
   run(edit writer, at_start, batch_size, max_batches)
 }
 
-fn reindex() {
+pub fn reindex() {
   var writer = store.open_to_write("s")
   writer.replace_index(80)
 }
