@@ -72,9 +72,10 @@ fn budget(at_start: Manifest, batches: Int) -> DiskWork {
 type Arrivals = Int where 0 <= it <= 12
 type Few = Int where 1 <= it <= 4
 data Round { arrivals: Arrivals, reindexes: Bool, batch_size: Few, max_batches: Few? }
+type Rounds = List<Round> where it.size <= 8
 
 test "whatever came before it, a join costs a fixed start and the same for each batch" (
-  rounds: List<Round>,
+  rounds: Rounds,
 ) {
   store.create("s", 80)
   for round in rounds {

@@ -351,6 +351,7 @@ pub fn Writer.commit_batch(edit self, batch: Indexed, matches: List<List<Match>>
       and @added_sets == old @added_sets + batch.sets
   }
 
+  // Once is enough for a whole join, since `log.append` refuses a link that's made later.
   was = @manifest.index
   if not @has_committed {
     @refuse_links_and_clear_up([words_name(was.generation), pairs_name(was.generation)])
@@ -463,4 +464,5 @@ fn remove_previous_index(folder: io.Folder, current: IndexState) {
 fn Writer.commit(edit self, next: Manifest) {
   manifest.save(@folder, next)
   @manifest = next
+  @has_committed = true
 }
