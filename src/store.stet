@@ -241,32 +241,38 @@ spec fn has_same_responses(a: Manifest, b: Manifest) -> Bool {
 // Every change starts here. It waits for any other writer to finish, and checks the manifest and
 // the responses, whose log it returns too.
 fn start_change(path: Path) -> (Writer, log.Reader) {
-  claim if succeeds {
-    result.0.has_checked_its_store() and io.Folder.sync returned _
-  }
+  claim if succeeds { result.0.has_checked_its_store() }
 
   folder = folder_to_edit(path)
   lock = folder.lock()
   state = load_manifest(folder)
   responses_log = open_responses(folder, state)
-
-  // The last writer may have been killed before its manifest was durable. Even a command that
-  // changes nothing relies on that manifest.
-  folder.sync()
   (Writer { folder, lock, manifest: state }, responses_log)
 }
 
 // Starts a change that a damaged index mustn't stop.
-pub fn open_to_write(path: Path) -> Writer { start_change(path).0 }
+pub fn open_to_write(path: Path) -> Writer {
+  claim if succeeds { io.Folder.sync returned _ }
+
+  (writer, _) = start_change(path)
+  writer.sync_last_commit()
+  writer
+}
 
 // Starts a change that needs a sound index, and returns the store as it is beforehand.
 pub fn open_to_write_with_index(path: Path) -> (Writer, Snapshot) {
   claim if succeeds { result.0.manifest == result.1.manifest }
+  claim if succeeds { io.Folder.sync returned _ }
 
   (writer, responses_log) = start_change(path)
   at_start = open_index(writer.folder, writer.manifest, responses_log)
+  writer.sync_last_commit()
   (writer, at_start)
 }
+
+// The last writer may have been killed before its manifest was durable. Even a command that
+// changes nothing relies on that manifest.
+fn Writer.sync_last_commit(self) { @folder.sync() }
 
 // Its manifest is the last one that was loaded from its folder, whose responses have been checked.
 pub spec fn Writer.has_checked_its_store(self) -> Bool {
