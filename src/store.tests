@@ -1,6 +1,6 @@
 import file_details
 import system { FakeDisk }
-import ./joining { join, receive }
+import ./joining { join, receive, reindex }
 import ./reports
 
 with Fs, Disk, FileInfo, FileControl = FakeDisk.new()
@@ -81,6 +81,32 @@ test "a join stops if a backup is copied over its store" {
   for (name, contents) in backup { io.save("s/{name}", contents) }
   expect joining.run(edit writer, at_start, 1, none) fails DamagedIndex { .. }
   expect open("s").manifest.index.joined == 1
+}
+
+test "a hard link that's made during a join stops its next batch, and the earlier ones stay" {
+  name = each("words-1.log", "pairs-1.log")
+  create("s", 80)
+  receive(["no road", "No road!", ""])
+  var (writer, at_start) = open_to_write_with_index("s")
+  joining.run(edit writer, at_start, 1, 2)
+  (committed, contents) = (copy writer.manifest, io.read("s/{name}"))
+
+  file_details.make_hard_link("s/{name}", "other")
+  last_batch = Indexed { words: [], sets: [WordSet.of([])] }
+  expect refusal(_ => writer.commit_batch(last_batch, [[]]))
+    == "\"s/{name}\" has another hard link, so make a real copy of the store"
+  expect io.read("other") == contents
+  expect open("s").manifest == committed
+}
+
+test "a join clears up after a reindex that was killed once it had committed" {
+  _ = joined_store()
+  old_logs = ["words-1.log", "pairs-1.log"].map(name => (name, io.read("s/{name}")))
+  reindex()
+  for (name, contents) in old_logs { io.save("s/{name}", contents) }
+
+  join(batch_size: 1, max_batches: each(1, 3))
+  expect io.list_names("s") == ["manifest", "pairs-2.log", "responses.log", "words-2.log"]
 }
 
 test "a pair that's altered after the store was opened isn't passed on" {
