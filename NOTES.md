@@ -34,6 +34,9 @@
     `join`, so the store's own figure is the same as no option. Trying one never changes the store,
     or what any later command prints.
 14. No command on one store changes what another holds.
+15. Apart from a fixed amount at its start, a join syncs and opens only what it takes to append each
+    batch to two logs and save the manifest. It clears up after a killed `reindex` just once, before
+    its first batch is written. That holds at any batch size, whether it's fresh or resumed.
 
 ## Other rules
 
@@ -85,4 +88,4 @@
   The store's own files can't be symbolic links.
 - A hard link doesn't stop `reindex`, which replaces and removes its own store's names, or an `add`
   or a `join` with nothing to do. One that's made during a join stops it at the next batch, and the
-  earlier batches stay.
+  earlier batches stay. That batch may leave uncommitted bytes in a log that isn't linked.
